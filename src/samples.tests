@@ -1,0 +1,26 @@
+// A small set of rules that the tests share.
+import ./grading { Cents, Grade, Results, Rules, Step }
+
+pub fn step(name: Str, cents: Cents) -> Step { Step { name, cents, duration: 1m } }
+
+// Grade A needs the screen and the camera, grade B the screen, and a repair the board.
+pub fn rules(a: Cents = 9000, b: Cents = 6000, repair: Cents = 2000, parts: Cents = 500) -> Rules {
+  screen = step("screen", 200)
+  Rules {
+    mandatory: [step("charge", 10), step("wipe", 50)],
+    grades: [
+      Grade { name: "A", outlet: :resale, requires: [step("camera", 100), screen], cents: a },
+      Grade { name: "B", outlet: :resale, requires: [screen], cents: b },
+      Grade { name: "repair", outlet: :repair, requires: [step("board", 300)], cents: repair },
+      Grade { name: "parts", outlet: :parts, requires: [], cents: parts },
+    ],
+  }
+}
+
+// Each argument is a list of step names, with spaces between them.
+pub fn results(passed: Str, failed: Str = "") -> Results {
+  var verdicts = Results()
+  for name in passed.words() { verdicts[name] = :passed }
+  for name in failed.words() { verdicts[name] = :failed }
+  verdicts
+}
