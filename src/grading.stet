@@ -1,4 +1,4 @@
-// What a tablet's results say about its grade.
+// What a tablet's results say about its grade, and which test is worth running next.
 
 // Charging and wiping are steps like any test, and have these names in every plan.
 pub const charge = "charge"
@@ -56,4 +56,98 @@ pub fn Rules.best_earned(self, results: Results) -> Grade {
 
   earned = @grades.filter(grade => grade.is_earned(results))
   earned.max_by(grade => grade.cents) else panic("the last resort is always earned")
+}
+
+pub type Decision = run(Step) | award(Grade)
+
+// A tablet that won't charge can't be wiped or tested.
+pub fn is_dead(results: Results) -> Bool {
+  claim result == (results.get(charge) == :failed)
+
+  results.get(charge) == :failed
+}
+
+// Whether this test could lift the tablet to some grade, and gain at least what it costs over every
+// grade that the tablet has already earned.
+pub spec fn could_repay(rules: Rules, results: Results, step: Step) -> Bool {
+  any goal in rules.grades {
+    goal.requires.has(step) and goal.is_possible(results) and every held in rules.grades {
+      if held.is_earned(results) {
+        held.cents < goal.cents and step.cents <= goal.cents - held.cents
+      }
+    }
+  }
+}
+
+// What it would cost to run the tests that a grade still needs.
+pub spec fn cost_to_reach(grade: Grade, results: Results) -> Int {
+  grade.requires.filter(step => not results.has(step.name)).sum(step => step.cents)
+}
+
+// This depends on nothing but the results, and so not on which stations are free or working. If it
+// did, a fault could change the order of the tests, and with it which ones repay their cost.
+pub fn Rules.decide(self, results: Results) -> Decision {
+  // No grade is given without a pass on all that it requires, or for resale without a wipe.
+  claim if result is :award(grade) {
+    @grades.has(grade)
+      and (grade.outlet is not :resale or results.get(wipe) == :passed)
+      and every step in grade.requires { results.get(step.name) == :passed }
+  }
+
+  // No step is repeated, and an optional one is run only if it could repay its cost.
+  claim if result is :run(step) {
+    not results.has(step.name) and (@mandatory.has(step) or could_repay(self, results, step))
+  }
+
+  // No tablet is undersold, and unless it's dead, testing never stops too soon.
+  claim if result is :award(grade) {
+    every other in @grades {
+      if other.is_earned(results) { other.cents <= grade.cents }
+    }
+  }
+
+  claim if result is :award(grade) and not is_dead(results) {
+    (every step in @mandatory { results.has(step.name) }) and every other in @grades {
+      if other.is_possible(results) and other.cents > grade.cents {
+        cost_to_reach(other, results) > other.cents - grade.cents
+      }
+    }
+  }
+
+  held = @best_earned(results)
+  if is_dead(results) { return :award(held) }
+  if @mandatory.first_where(step => not results.has(step.name)) is some(step) { return :run(step) }
+
+  prospects = @grades.filter(grade => grade.is_worth_testing_for(results, held))
+  goal = prospects.max_by(grade => grade.net_cents(results)) else return :award(held)
+  :run(most_telling(goal.untested(results), prospects))
+}
+
+fn Grade.untested(self, results: Results) -> List<Step> {
+  @requires.filter(step => not results.has(step.name))
+}
+
+// The grade's value, less the tests that it still needs. What's already spent doesn't count.
+fn Grade.net_cents(self, results: Results) -> i128 {
+  claim result == @cents - cost_to_reach(self, results)
+
+  @cents - @untested(results).sum(step => i128(step.cents))
+}
+
+fn Grade.is_worth_testing_for(self, results: Results, held: Grade) -> Bool {
+  @is_possible(results) and @cents > held.cents and @net_cents(results) >= held.cents
+}
+
+// Picks the test that the most prospects require, since failing it would save the most other tests.
+// Of equals, it picks the cheapest, and then the first.
+fn most_telling(tests: [Step], prospects: [Grade]) -> Step {
+  proved require not tests.is_empty()
+  claim tests.has(result)
+
+  var demand = Map<Text, Int>()
+  for grade in prospects {
+    for step in grade.requires { demand.increment(step.name) }
+  }
+
+  tests.max_by(step => (demand.get(step.name) else 0, -step.cents)) else panic("there's a test")
 }
