@@ -1,0 +1,81 @@
+// One tablet on its way through the bench. Its results change only here.
+import ./grading { Decision, Results, Rules, Step, Verdict }
+
+// How a step ended. Only the first two say anything about the tablet.
+pub type Outcome = passed | failed | station_error | no_answer | interrupted
+
+pub table verdict_of(outcome: Outcome) -> Verdict? {
+  :passed                                      => :passed
+  :failed                                      => :failed
+  :station_error or :no_answer or :interrupted => none
+}
+
+pub fn Outcome.is_fault(self) -> Bool { self is :station_error | :no_answer }
+
+// One try at a step.
+pub data Run { step: Text, station: Text, outcome: Outcome, cents: grading.Cents }
+
+pub type Unit {
+  pub readonly serial: Text,
+  pub readonly model: Text,
+  pub readonly rules: Frozen<Rules>,
+  pub readonly results: Results,
+  pub readonly runs: List<Run>,
+  pub readonly next: Decision,
+}
+  // What happens next depends only on the results, and never on the faults among the runs.
+  claim @next == @rules.decide(@results)
+  // It only waits for a step that it hasn't had, and that's mandatory or could repay its cost.
+  claim if @next is :run(step) {
+    not @results.has(step.name)
+      and (@rules.mandatory.has(step) or grading.could_repay(@rules, @results, step))
+  }
+  // It only has a grade that it has earned.
+  claim if @next is :award(grade) { grade.is_earned(@results) }
+  // Every pass comes from a run that passed, and every failure from one that failed.
+  claim every name, verdict in @results {
+    any run in @runs { run.step == name and verdict_of(run.outcome) == verdict }
+  }
+
+pub fn Unit.new(serial: Str, model: Str, rules: Frozen<Rules>) -> Unit {
+  claim result.results.is_empty() and result.runs.is_empty()
+
+  results = Results()
+  next = rules.decide(results)
+  Unit { serial, model, rules, results, runs: [], next }
+}
+
+// The step that the tablet is waiting for, or none once it has its grade.
+pub fn Unit.next_step(self) -> read Step? {
+  match @next {
+    :run(step) => step
+    :award(_) => none
+  }
+}
+
+// Records how a station's try at the next step ended.
+pub fn Unit.record(edit self, station: Str, outcome: Outcome) {
+  require @next is :run(_)
+
+  // A fault or an interruption changes no result, and leaves the tablet waiting for the same step.
+  claim if outcome is not :passed | :failed {
+    identical(@results, old @results) and @next == old @next
+  }
+
+  // A verdict is kept under the step that was run, and no earlier one is changed.
+  claim if old @next is :run(step) { @results.get(step.name) == verdict_of(outcome) }
+  claim every name, verdict in old @results { @results.get(name) == verdict }
+
+  :run(step) = @next else panic("a graded tablet isn't sent to a station")
+  @runs.push(Run { step: step.name, station, outcome, cents: step.cents })
+  if verdict_of(outcome) is some(verdict) {
+    @results[step.name] = verdict
+    @next = @rules.decide(@results)
+  }
+}
+
+// How many times this station has faulted on the step that the tablet is waiting for.
+pub fn Unit.faults_at(self, station: Str) -> Int {
+  step = @next_step() else return 0
+  @runs.count(run => run.step == step.name and run.station == station and run.outcome.is_fault())
+}

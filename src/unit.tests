@@ -1,0 +1,37 @@
+import ./samples
+
+fn tablet() -> Unit { Unit.new("T1", "slate", Frozen.of(samples.rules())) }
+
+test "a wipe that isn't confirmed is still owed" {
+  var unit = tablet()
+  unit.record("charger", :passed)
+  unit.record("wiper", each(Outcome.station_error, :no_answer, :interrupted))
+  expect unit.next_step()?.name == "wipe"
+  expect unit.results == samples.results("charge")
+}
+
+test "faults are counted for each station and step" {
+  var unit = tablet()
+  unit.record("left", :station_error)
+  unit.record("left", :no_answer)
+  unit.record("right", :interrupted)
+  expect unit.faults_at("left") == 2 and unit.faults_at("right") == 0
+
+  unit.record("left", :passed)
+  expect unit.faults_at("left") == 0
+}
+
+// Gives the tablet these outcomes, until it has a grade.
+fn after(outcomes: [Outcome]) -> Unit {
+  var unit = tablet()
+  for outcome in outcomes {
+    if unit.next is :run(_) { unit.record("station", outcome) }
+  }
+
+  unit
+}
+
+test "faults between the verdicts make no difference" (outcomes: List<Outcome>) {
+  verdicts = outcomes.filter(outcome => outcome is :passed | :failed)
+  expect after(outcomes).next == after(verdicts).next
+}
