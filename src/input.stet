@@ -1,0 +1,18 @@
+// What the readers of the input files have in common.
+
+// Names are compared exactly, so a stray space would make one name into two.
+pub type Name = Text
+  where not it.is_empty() and it == it.trim(), "can't be blank, or begin or end with a space"
+
+// A mistake in an input file.
+pub data Invalid { message: Text }
+
+pub fn refuse(message: Str) -> never { fail Invalid { message } }
+
+// `what` says what the names are, as in "the station".
+pub fn refuse_repeats(what: Str, names: [Text]) {
+  var seen = Set<Text>()
+  for name in names {
+    if not seen.add(name) { refuse("{what} \"{name}\" is listed twice") }
+  }
+}

@@ -1,0 +1,123 @@
+// Reads the plan: the grades, what they're worth, what the tests cost and which stations run them.
+import json { Json }
+import ./grading { Cents, Grade, Outlet, Rules, Step }
+import ./input { Name, refuse, refuse_repeats }
+
+pub data Station { name: Name, steps: List<Text> }
+
+pub data Plan {
+  shift: Duration,
+  steps: Map<Text, Step>,
+  models: Map<Text, Frozen<Rules>>,
+  stations: List<Station>,
+}
+
+type Seconds = Int where 1 <= it
+
+data PlanFile is Json {
+  shift_seconds: Seconds,
+  charge: Effort,
+  wipe: Effort,
+  tests: List<TestEntry>,
+  grades: List<GradeEntry>,
+  values: Map<Text, Map<Text, Cents>>,
+  stations: List<Station>,
+}
+
+data Effort { cents: Cents, seconds: Seconds }
+data TestEntry { name: Name, cents: Cents, seconds: Seconds, mandatory: Bool = false }
+
+// `requires` has no default, or leaving it out would clear untested tablets for resale.
+data GradeEntry { name: Name, outlet: Outlet, requires: List<Text> }
+
+pub fn parse(text: [u8]) -> Plan {
+  file = json.decode_strict<PlanFile>(text) catch e { refuse("{e}") }
+  entries = all_steps(file)
+  steps: Map<Text, Step> = Map.of(entries, entry => (copy entry.name, entry.step()))
+  check_grades(file.grades, steps)
+  check_stations(file.stations, steps)
+
+  mandatory = entries.filter(entry => entry.mandatory).map(entry => entry.step())
+  var models = Map<Text, Frozen<Rules>>()
+  for model, values in file.values {
+    grades = priced_grades(file.grades, steps, model, values)
+    models[model] = Frozen.of(Rules { mandatory, grades })
+  }
+
+  Plan { shift: Duration.from_seconds(file.shift_seconds), steps, models, stations: file.stations }
+}
+
+// Charging, wiping and then the tests.
+fn all_steps(file: PlanFile) -> List<TestEntry> {
+  for entry in file.tests {
+    if entry.name == grading.charge or entry.name == grading.wipe {
+      refuse("a test can't be named \"{entry.name}\"")
+    }
+  }
+
+  refuse_repeats("the test", file.tests.map(entry => copy entry.name))
+  [file.charge.entry(grading.charge), file.wipe.entry(grading.wipe)] + file.tests
+}
+
+fn Effort.entry(self, name: Name) -> TestEntry {
+  TestEntry { name, cents: @cents, seconds: @seconds, mandatory: true }
+}
+
+fn TestEntry.step(self) -> Step {
+  Step { name: @name, cents: @cents, duration: Duration.from_seconds(@seconds) }
+}
+
+// `owner` says whose list it is, as in `the grade "A"`.
+pub fn check_step_names(owner: Str, names: [Text], steps: Map<Text, Step>) {
+  refuse_repeats("for {owner}, the step", names)
+  for name in names {
+    if not steps.has(name) {
+      refuse("{owner} lists \"{name}\", which isn't a step in the plan")
+    }
+  }
+}
+
+fn check_grades(grades: [GradeEntry], steps: Map<Text, Step>) {
+  refuse_repeats("the grade", grades.map(grade => copy grade.name))
+  for grade in grades {
+    check_step_names("the grade \"{grade.name}\"", grade.requires, steps)
+  }
+
+  if not grades.any(grade => grade.outlet is not :resale and grade.requires.is_empty()) {
+    refuse("a tablet that fails everything needs a parts or repair grade that requires nothing")
+  }
+}
+
+fn check_stations(stations: [Station], steps: Map<Text, Step>) {
+  refuse_repeats("the station", stations.map(station => copy station.name))
+  var served = Set<Text>()
+  for station in stations {
+    check_step_names("the station \"{station.name}\"", station.steps, steps)
+    served.extend(station.steps)
+  }
+
+  for name, _ in steps {
+    if not served.has(name) { refuse("no station runs \"{name}\"") }
+  }
+}
+
+fn priced_grades(
+  grades: [GradeEntry],
+  steps: Map<Text, Step>,
+  model: Str,
+  values: Map<Text, Cents>,
+) -> List<Grade> {
+  for name, _ in values {
+    if not grades.any(grade => grade.name == name) {
+      refuse("the model \"{model}\" has a value for \"{name}\", which isn't a grade")
+    }
+  }
+
+  grades.map(grade => Grade {
+    name: grade.name,
+    outlet: grade.outlet,
+    requires: grade.requires.map(name => copy steps[name]),
+    cents: values.get(grade.name)
+      else refuse("the model \"{model}\" has no value for the grade \"{grade.name}\""),
+  })
+}
