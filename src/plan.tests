@@ -1,9 +1,8 @@
 import ./input { Invalid }
-
-const example: Str = embed "../example/plan.json"
+import ./samples { plan_text }
 
 test "the example plan is read" {
-  plan = parse(example)
+  plan = parse(plan_text)
   expect plan.shift == 8h and plan.stations.size == 6
 
   rules = plan.models["slate-kids"]
@@ -22,7 +21,7 @@ test "the example plan is read" {
 
 // The complaint about the example plan, after one change to its text.
 fn complaint(from: Str, to: Str) -> Text {
-  _ = parse(example.replace(from, to)) catch Invalid(invalid) { return invalid.message }
+  _ = parse(plan_text.replace(from, to)) catch Invalid(invalid) { return invalid.message }
   "none"
 }
 

@@ -1,5 +1,6 @@
-// A small set of rules that the tests share.
+// Rules and a plan that the tests share.
 import ./grading { Cents, Grade, Results, Rules, Step }
+import ./plan { Plan }
 
 pub fn step(name: Str, cents: Cents) -> Step { Step { name, cents, duration: 1m } }
 
@@ -23,4 +24,10 @@ pub fn results(passed: Str, failed: Str = "") -> Results {
   for name in passed.words() { verdicts[name] = :passed }
   for name in failed.words() { verdicts[name] = :failed }
   verdicts
+}
+
+pub const plan_text: Str = embed "../example/plan.json"
+
+pub fn example_plan() -> Plan {
+  plan.parse(plan_text) catch _ { panic("the example is valid") }
 }
