@@ -1,6 +1,7 @@
 // Rules and a plan that the tests share.
 import ./grading { Cents, Grade, Results, Rules, Step }
 import ./plan { Plan }
+import ./unit { Unit }
 
 pub fn step(name: Str, cents: Cents) -> Step { Step { name, cents, duration: 1m } }
 
@@ -30,4 +31,10 @@ pub const plan_text: Str = embed "../example/plan.json"
 
 pub fn example_plan() -> Plan {
   plan.parse(plan_text) catch _ { panic("the example is valid") }
+}
+
+// Tablets named T1, T2 and so on, of the example's dearer model.
+pub fn tablets(count: Size) -> List<Unit> {
+  model = example_plan().models["slate-pro"]
+  List.filled_by(count, at => Unit.new("T{at + 1}", "slate-pro", model))
 }

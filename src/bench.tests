@@ -1,0 +1,70 @@
+import ./samples { example_plan, tablets }
+
+// The example plan's stations.
+const charger = 0
+const other_charger = 1
+const wiper = 2
+const rig = 4
+
+fn Bench.begin(edit self, station: Size, time_left: Duration = 8h) -> Text {
+  job = @start(station, time_left) else return "idle"
+  "{job.serial} {job.step.name}"
+}
+
+// Runs a station's next jobs with these outcomes, and lists their tablets.
+fn Bench.work(edit self, station: Size, outcomes: [Outcome]) -> Text {
+  var serials = List<Text>()
+  for outcome in outcomes {
+    job = @start(station, 8h) else break
+    serials.push(job.serial)
+    @finish(station, outcome)
+  }
+
+  serials.join(" ")
+}
+
+test "stations share the tablets, and take the earliest that's waiting" {
+  var bench = Bench.new(example_plan(), tablets(3))
+  expect bench.begin(wiper) == "idle"
+  expect bench.begin(charger) == "T1 charge" and bench.begin(other_charger) == "T2 charge"
+
+  bench.finish(other_charger, :passed)
+  bench.finish(charger, :passed)
+  expect bench.work(wiper, [:passed, :passed, :passed]) == "T1 T2"
+
+  // T1's later tests go ahead of T2's first.
+  expect bench.work(rig, [:passed, :passed, :passed, :passed]) == "T1 T1 T1 T2"
+}
+
+test "a step starts only if it can end within the shift" {
+  var bench = Bench.new(example_plan(), tablets(1))
+  expect bench.begin(charger, 20m - 1s) == "idle" and bench.is_done(20m - 1s)
+  expect not bench.is_done(20m) and bench.begin(charger, 20m) == "T1 charge"
+  expect not bench.is_done(0s)
+}
+
+test "after three faults, a tablet is left to the other stations" {
+  var bench = Bench.new(example_plan(), tablets(1))
+  faults = List.filled(4, each(Outcome.station_error, :no_answer))
+  expect bench.work(charger, faults) == "T1 T1 T1"
+  expect not bench.is_stranded(bench.units[0]) and not bench.is_done(8h)
+
+  expect bench.work(other_charger, faults) == "T1 T1 T1"
+  expect bench.is_stranded(bench.units[0]) and bench.is_done(8h)
+  expect bench.out_of_service().is_empty()
+}
+
+test "a station that faults on three tablets in a row is taken out of service" {
+  var bench = Bench.new(example_plan(), tablets(4))
+  expect bench.work(charger, List.filled(9, Outcome.no_answer)) == "T1 T1 T1 T2 T2 T2 T3"
+  expect bench.out_of_service() == ["charger-1"]
+  expect bench.work(other_charger, List.filled(9, Outcome.passed)) == "T1 T2 T3 T4"
+}
+
+test "any verdict shows that a station still works" {
+  var bench = Bench.new(example_plan(), tablets(4))
+  verdict = each(Outcome.passed, :failed)
+  for _ in 0..4 { _ = bench.work(charger, [:station_error, verdict]) }
+  expect bench.out_of_service().is_empty()
+  expect bench.units.all(unit => unit.results.has("charge"))
+}
