@@ -117,3 +117,6 @@ pub fn Bench.is_stranded(self, unit: Unit) -> Bool {
 pub fn Bench.out_of_service(self) -> List<Text> {
   @posts.filter(post => not post.is_in_service()).map(post => copy post.station.name)
 }
+
+// A copy, for reading the bench while it's shared.
+pub fn Bench.snapshot(self) -> Bench { self }

@@ -1,0 +1,72 @@
+// Works through the pallet with every station at once, each in a task of its own.
+import tasks
+import ./bench { Bench, Job }
+import ./plan { Plan }
+import ./unit { Outcome, Unit }
+
+pub port Stations {
+  // `passed` confirms a charge or a wipe. `error` is the station's own failure, not the tablet's.
+  run(job: Job) within forever -> passed | failed | error
+}
+
+// How many times faster than real time the shift goes.
+pub type Speed = Int where 1 <= it
+
+type ShiftClock { began: MonotonicTime, length: Duration, speed: Speed }
+
+fn ShiftClock.elapsed(self) -> Duration { (Clock.monotonic() - @began) * @speed }
+fn ShiftClock.time_left(self) -> Duration { @length - @elapsed() }
+
+shared port Floor = Bench { start, finish, is_done, snapshot }
+
+// Wakes the idle stations when there may be work for them, or none left for anyone.
+const changed = tasks.Notify.new()
+
+// Returns the bench as it's left when the work runs out, the shift ends or the task is canceled.
+pub fn work(plan: Plan, units: [Unit], speed: Speed) -> Bench {
+  with Floor = Bench.new(plan, units) {
+    clock = ShiftClock { began: Clock.monotonic(), length: plan.shift, speed }
+    tasks.limit_waits(plan.shift / speed, () => {
+      tasks.each_index(plan.stations.size, station => operate(station, clock))
+    })
+
+    Floor.snapshot()
+  }
+}
+
+type Turn = work(Job) | go_home
+
+fn operate(station: Size, clock: ShiftClock) {
+  while changed.wait_for_item(() => next_turn(station, clock)) is :ok(:work(job)) {
+    Floor.finish(station, attempt(job, clock.speed))
+    changed.wake_all()
+  }
+
+  // The others may be waiting on a job of this station's that no longer fits in the shift.
+  changed.wake_all()
+}
+
+// Returns none if the station should wait.
+fn next_turn(station: Size, clock: ShiftClock) -> Turn? {
+  time_left = clock.time_left()
+  if Floor.start(station, time_left) is some(job) { return :work(job) }
+  if Floor.is_done(time_left) { :go_home } else { none }
+}
+
+// At a high speed, a step is shorter than the machine's timers can measure.
+const timer_slack = 20ms
+
+fn attempt(job: Job, speed: Speed) -> Outcome {
+  // A tablet passes or fails only if the station says so, and not by an error or by silence.
+  claim (result == :passed) == Stations.run(job) returned :passed
+  claim (result == :failed) == Stations.run(job) returned :failed
+  claim Stations.run.calls.size == 1
+
+  patience = job.step.duration * 2 / speed + timer_slack
+  match tasks.limit_waits(patience, () => Stations.run(job)) {
+    :passed => :passed
+    :failed => :failed
+    :error | :malformed => :station_error
+    :timed_out | :canceled => if tasks.is_canceled() { :interrupted } else { :no_answer }
+  }
+}
