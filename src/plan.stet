@@ -68,7 +68,11 @@ fn TestEntry.step(self) -> Step {
 }
 
 // `owner` says whose list it is, as in `the grade "A"`.
-pub fn check_step_names(owner: Str, names: [Text], steps: Map<Text, Step>) {
+pub fn Plan.check_step_names(self, owner: Str, names: [Text]) {
+  check_step_names(owner, names, @steps)
+}
+
+fn check_step_names(owner: Str, names: [Text], steps: Map<Text, Step>) {
   refuse_repeats("for {owner}, the step", names)
   for name in names {
     if not steps.has(name) {
