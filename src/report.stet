@@ -1,0 +1,119 @@
+// The report at the end of a shift.
+import json { Json }
+import ./bench { Bench }
+import ./grading { Cents, Grade, Outlet }
+import ./plan { Plan }
+import ./unit { Run, Unit }
+
+pub data Report is Json {
+  graded: List<Graded>,
+  unfinished: List<Unfinished>,
+  stations_out_of_service: List<Text>,
+}
+
+pub data Graded {
+  serial: Text,
+  model: Text,
+  grade: Text,
+  outlet: Outlet,
+  value_cents: Cents,
+  wiped: Bool,
+  runs: List<Run>,
+  dropped: List<Dropped>,
+}
+
+pub data Dropped { step: Text, reason: DropReason }
+pub type DropReason = would_not_charge | cannot_change_grade | cannot_repay_cost
+
+pub data Unfinished {
+  serial: Text,
+  model: Text,
+  waiting_for: Text,
+  reason: Holdup,
+  possible_grades: List<Text>,
+  wiped: Bool,
+  runs: List<Run>,
+}
+
+pub type Holdup = station_faults | out_of_time
+
+spec fn shows_pass(runs: [Run], step: Str) -> Bool {
+  any run in runs { run.step == step and run.outcome is :passed }
+}
+
+pub fn of(plan: Plan, done: Bench) -> Report {
+  // Each tablet is listed once: as graded if it has its grade, and otherwise as unfinished.
+  claim result.graded.map(row => row.serial)
+    == done.units.filter(unit => unit.next is :award(_)).map(unit => unit.serial)
+  claim result.unfinished.map(row => row.serial)
+    == done.units.filter(unit => unit.next is :run(_)).map(unit => unit.serial)
+
+  // Whatever is listed for resale is listed with its confirmed wipe.
+  claim every row in result.graded {
+    if row.outlet is :resale { shows_pass(row.runs, grading.wipe) }
+  }
+
+  var graded = List<Graded>(), unfinished = List<Unfinished>()
+  for unit in done.units {
+    match unit.next {
+      :award(grade) => graded.push(graded_row(plan, unit, grade))
+      :run(step) => {
+        reason: Holdup = if done.is_stranded(unit) { :station_faults } else { :out_of_time }
+        unfinished.push(unfinished_row(unit, step.name, reason))
+      }
+    }
+  }
+
+  Report { graded, unfinished, stations_out_of_service: done.out_of_service() }
+}
+
+fn graded_row(plan: Plan, unit: Unit, grade: Grade) -> Graded {
+  proved require unit.next == :award(grade)
+
+  // The row names the tablet's own grade, and shows a pass on everything that it requires.
+  claim result.serial == unit.serial and result.grade == grade.name
+  claim result.outlet == grade.outlet
+  claim every step in grade.requires { shows_pass(result.runs, step.name) }
+  claim if result.outlet is :resale { result.wiped }
+  claim if result.wiped { shows_pass(result.runs, grading.wipe) }
+
+  not_run = plan.steps.keys().filter(step => not unit.results.has(step))
+  Graded {
+    serial: unit.serial,
+    model: unit.model,
+    grade: grade.name,
+    outlet: grade.outlet,
+    value_cents: grade.cents,
+    wiped: is_wiped(unit),
+    runs: unit.runs,
+    dropped: not_run.map(step => Dropped { step, reason: drop_reason(unit, grade, step) }),
+  }
+}
+
+fn drop_reason(unit: Unit, awarded: Grade, test_name: Str) -> DropReason {
+  if grading.is_dead(unit.results) { return :would_not_charge }
+  could_lift = unit.rules.grades.any(grade => {
+    grade.cents > awarded.cents
+      and grade.is_possible(unit.results)
+      and grade.requires.any(step => step.name == test_name)
+  })
+
+  if could_lift { :cannot_repay_cost } else { :cannot_change_grade }
+}
+
+fn unfinished_row(unit: Unit, waiting_for: Str, reason: Holdup) -> Unfinished {
+  possible = unit.rules.grades.filter(grade => grade.is_possible(unit.results))
+  Unfinished {
+    serial: unit.serial,
+    model: unit.model,
+    waiting_for,
+    reason,
+    possible_grades: possible.map(grade => copy grade.name),
+    wiped: is_wiped(unit),
+    runs: unit.runs,
+  }
+}
+
+fn is_wiped(unit: Unit) -> Bool { unit.results.get(grading.wipe) == :passed }
+
+pub fn Report.to_json(self) -> Text { json.pretty(json.encode(self)) + "\n" }

@@ -1,0 +1,49 @@
+import ./samples { example_plan }
+import ./unit { Outcome }
+
+// The report on one cheap tablet, whose runs at a station named "s" ended in these ways.
+fn report_after(outcomes: [Outcome]) -> Report {
+  plan = example_plan()
+  var tablet = Unit.new("K1", "slate-kids", plan.models["slate-kids"])
+  for outcome in outcomes { tablet.record("s", outcome) }
+  of(plan, Bench.new(plan, [tablet]))
+}
+
+fn dropped(outcomes: [Outcome]) -> Text {
+  report_after(outcomes).graded[0].dropped.map(drop => "{drop.step} {drop.reason}").join(", ")
+}
+
+test "the report says why each test was dropped" {
+  expect dropped(List.filled(5, Outcome.passed))
+    == "camera cannot_repay_cost, cosmetic cannot_repay_cost"
+
+  // The battery fails, and a repair is worth 200 cents more than parts, but its test costs 250.
+  expect dropped([:passed, :passed, :failed])
+    == "board cannot_repay_cost, screen cannot_change_grade, camera cannot_change_grade, "
+      + "cosmetic cannot_change_grade"
+  expect report_after([:failed]).graded[0].dropped.all(drop => drop.reason is :would_not_charge)
+}
+
+test "a tablet that still holds its data says so" {
+  row = report_after([:passed, :failed, :passed]).graded[0]
+  expect row.grade == "salvage" and row.value_cents == 400 and not row.wiped
+}
+
+test "an unfinished tablet has its runs, and no grade" {
+  report = report_after([:passed, :no_answer])
+  expect report.graded.is_empty()
+  expect report.unfinished == [
+    Unfinished {
+      serial: "K1",
+      model: "slate-kids",
+      waiting_for: "wipe",
+      reason: :out_of_time,
+      possible_grades: ["A", "B", "fixable", "salvage"],
+      wiped: false,
+      runs: [
+        Run { step: "charge", station: "s", outcome: :passed, cents: 5 },
+        Run { step: "wipe", station: "s", outcome: :no_answer, cents: 150 },
+      ],
+    },
+  ]
+}
