@@ -1,6 +1,7 @@
 // The command: reads the three input files, works one shift, and prints the report.
 import cli
 import io
+import sockets
 import system
 import ./input { Invalid }
 import ./pallet
@@ -35,8 +36,17 @@ fn run(options: Options) -> u8 {
   units = load(options.pallet, text => pallet.parse(text, the_plan))
   stations = load(options.stand_ins, text => stand_ins.parse(text, the_plan, units, options.speed))
 
-  done = with Stations = stations { shift.work(the_plan, units, options.speed) }
-  findings = report.of(the_plan, done)
+  // A signal ends the shift early, and what's been found so far is still reported.
+  (done, received) = sockets.until_signal([:int, :term, :hup], 5s, () => {
+    with Stations = stations { shift.work(the_plan, units, options.speed) }
+  })
+
+  exit_code = deliver(report.of(the_plan, done, was_stopped: received is not none))
+  if received is some(signal) { Signals.exit_with_signal(signal) }
+  exit_code
+}
+
+fn deliver(findings: report.Report) -> u8 {
   io.write_stdout(findings.to_json()) catch e {
     return complain(report_lost, "the report was lost: {e}")
   }

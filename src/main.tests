@@ -1,6 +1,6 @@
 // These tests run the real main on a simulated machine.
 import json
-import server/scenarios { CommandResult, run_command, start_command, write_file }
+import server/scenarios { CommandResult, run_command, start_command, wait, write_file }
 import ./report { Report }
 import ./samples { plan_text }
 
@@ -81,5 +81,21 @@ test "a report that nobody reads is an error" with scenarios {
     process = start_command(inputs)
     process.close_output()
     expect process.wait_for_exit(8h) == 3
+  })
+}
+
+test "a signal ends the shift, and every tablet is still reported" with scenarios {
+  with_example(() => {
+    write_file("pallet", "serial,model\na,slate-pro\nb,slate-kids\n")
+    write_file("script", `{"defects": {"a": ["charge"]}}`)
+    process = start_command(inputs)
+    wait(25m)
+    process.signal(:int)
+    expect process.wait_for_exit(1s) == 130
+
+    findings = read_report(process.stdout())
+    expect grades(findings) == "a=salvage" and holdups(findings) == "b wipe stopped"
+    expect findings.unfinished[0].runs.last()?.outcome == :interrupted
+    expect not findings.unfinished[0].wiped
   })
 }

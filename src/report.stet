@@ -35,13 +35,19 @@ pub data Unfinished {
   runs: List<Run>,
 }
 
-pub type Holdup = station_faults | out_of_time
+pub type Holdup = station_faults | stopped | out_of_time
+
+table holdup(is_stranded: Bool, was_stopped: Bool) -> Holdup {
+  true  | _     => :station_faults
+  false | true  => :stopped
+  false | false => :out_of_time
+}
 
 spec fn shows_pass(runs: [Run], step: Str) -> Bool {
   any run in runs { run.step == step and run.outcome is :passed }
 }
 
-pub fn of(plan: Plan, done: Bench) -> Report {
+pub fn of(plan: Plan, done: Bench, was_stopped: Bool) -> Report {
   // Each tablet is listed once: as graded if it has its grade, and otherwise as unfinished.
   claim result.graded.map(row => row.serial)
     == done.units.filter(unit => unit.next is :award(_)).map(unit => unit.serial)
@@ -58,7 +64,7 @@ pub fn of(plan: Plan, done: Bench) -> Report {
     match unit.next {
       :award(grade) => graded.push(graded_row(plan, unit, grade))
       :run(step) => {
-        reason: Holdup = if done.is_stranded(unit) { :station_faults } else { :out_of_time }
+        reason = holdup(done.is_stranded(unit), was_stopped)
         unfinished.push(unfinished_row(unit, step.name, reason))
       }
     }

@@ -6,7 +6,7 @@ fn report_after(outcomes: [Outcome]) -> Report {
   plan = example_plan()
   var tablet = Unit.new("K1", "slate-kids", plan.models["slate-kids"])
   for outcome in outcomes { tablet.record("s", outcome) }
-  of(plan, Bench.new(plan, [tablet]))
+  of(plan, Bench.new(plan, [tablet]), was_stopped: false)
 }
 
 fn dropped(outcomes: [Outcome]) -> Text {
