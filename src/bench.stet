@@ -15,6 +15,9 @@ const faulted_units_limit = 3
 // `number` counts the station's jobs, from 1.
 pub data Job { station: Text, number: Int, serial: Text, step: Step }
 
+// What came of a job: the tablet's grade if it now has one, and whether the station is still open.
+pub data Aftermath { grade: Text?, is_in_service: Bool }
+
 type Post {
   station: Station,
   steps: List<Step>,
@@ -93,7 +96,7 @@ pub fn Bench.start(edit self, station: Size, time_left: Duration) -> Job? {
 }
 
 // Takes the tablet out of a station, and puts it in the line for whatever it needs next.
-pub fn Bench.finish(edit self, station: Size, outcome: Outcome) {
+pub fn Bench.finish(edit self, station: Size, outcome: Outcome) -> Aftermath {
   edit post = @posts[station]
   at = post.holds.take() else panic("only a station with a job finishes one")
   if outcome.is_fault() { post.faulted_units.add(at) }
@@ -101,6 +104,8 @@ pub fn Bench.finish(edit self, station: Size, outcome: Outcome) {
 
   @units[at].record(post.station.name, outcome)
   join_line(edit @lines, at, @units[at])
+  grade: Text? = if @units[at].next is :award(awarded) { awarded.name } else { none }
+  Aftermath { grade, is_in_service: post.is_in_service() }
 }
 
 // Whether nothing is running, and nothing more can start.

@@ -17,7 +17,7 @@ fn Bench.work(edit self, station: Size, outcomes: [Outcome]) -> Text {
   for outcome in outcomes {
     job = @start(station, 8h) else break
     serials.push(job.serial)
-    @finish(station, outcome)
+    _ = @finish(station, outcome)
   }
 
   serials.join(" ")
@@ -28,8 +28,8 @@ test "stations share the tablets, and take the earliest that's waiting" {
   expect bench.begin(wiper) == "idle"
   expect bench.begin(charger) == "T1 charge" and bench.begin(other_charger) == "T2 charge"
 
-  bench.finish(other_charger, :passed)
-  bench.finish(charger, :passed)
+  _ = bench.finish(other_charger, :passed)
+  _ = bench.finish(charger, :passed)
   expect bench.work(wiper, [:passed, :passed, :passed]) == "T1 T2"
 
   // T1's later tests go ahead of T2's first.

@@ -6,6 +6,7 @@ import system
 import ./input { Invalid }
 import ./pallet
 import ./plan
+import ./progress
 import ./report
 import ./shift { Stations }
 import ./stand_ins
@@ -16,6 +17,7 @@ data Options {
   pallet: cli.File,        // the tablets, in CSV
   stand_ins: cli.File,     // the defects and faults for the stations to act out, in JSON
   speed: shift.Speed = 1,  // run N times faster than real time
+  quiet: Bool,             // print no progress or summary on standard error
 }
 
 Options is cli.Cli { plan as "PLAN", pallet as "PALLET", stand_ins as "STAND_INS" }
@@ -38,10 +40,14 @@ fn run(options: Options) -> u8 {
 
   // A signal ends the shift early, and what's been found so far is still reported.
   (done, received) = sockets.until_signal([:int, :term, :hup], 5s, () => {
-    with Stations = stations { shift.work(the_plan, units, options.speed) }
+    with Stations = stations {
+      shift.work(the_plan, units, options.speed, not options.quiet)
+    }
   })
 
-  exit_code = deliver(report.of(the_plan, done, was_stopped: received is not none))
+  findings = report.of(the_plan, done, was_stopped: received is not none)
+  exit_code = deliver(findings)
+  if not options.quiet { progress.show_summary(findings) }
   if received is some(signal) { Signals.exit_with_signal(signal) }
   exit_code
 }

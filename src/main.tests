@@ -99,3 +99,31 @@ test "a signal ends the shift, and every tablet is still reported" with scenario
     expect not findings.unfinished[0].wiped
   })
 }
+
+test "progress and a summary go to standard error, unless it's told to be quiet" with scenarios {
+  with_example(() => {
+    write_file("pallet", "serial,model\na,slate-pro\n")
+    write_file("script", `{"defects": {"a": ["wipe", "battery"]}}`)
+    lines = run_command(inputs).stderr.lines().map(line => copy line)
+    expect lines.size == 6
+    expect lines[0].starts_with("0:20:00 charger-") and lines[0].ends_with(": a charge passed")
+    expect lines[3..].join("\n") == """
+      0:32:00 a is graded salvage
+      0 for resale, 0 for repair, 1 for parts, 0 unfinished
+      the graded tablets are worth 3500 cents, and the shift cost 195
+      """
+    expect run_command("{inputs} --quiet").stderr == ""
+  })
+}
+
+test "a station that's taken out of service is announced and reported" with scenarios {
+  with_example(() => {
+    write_file("plan", plan_text.replace(`["battery", "screen", "camera",`, `["camera",`))
+    write_file("script", `{"faults": [{"station": "rig-1", "kind": "error"}]}`)
+    ended = run_command(inputs)
+    expect ended.stderr.count("rig-1 is out of service") == 1
+    findings = read_report(ended.stdout)
+    expect findings.stations_out_of_service == ["rig-1"]
+    expect findings.unfinished.count(row => row.reason is :station_faults) == 7
+  })
+}

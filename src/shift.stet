@@ -2,6 +2,7 @@
 import tasks
 import ./bench { Bench, Job }
 import ./plan { Plan }
+import ./progress
 import ./unit { Outcome, Unit }
 
 pub port Stations {
@@ -23,11 +24,11 @@ shared port Floor = Bench { start, finish, is_done, snapshot }
 const changed = tasks.Notify.new()
 
 // Returns the bench as it's left when the work runs out, the shift ends or the task is canceled.
-pub fn work(plan: Plan, units: [Unit], speed: Speed) -> Bench {
+pub fn work(plan: Plan, units: [Unit], speed: Speed, shows_progress: Bool = false) -> Bench {
   with Floor = Bench.new(plan, units) {
     clock = ShiftClock { began: Clock.monotonic(), length: plan.shift, speed }
     tasks.limit_waits(plan.shift / speed, () => {
-      tasks.each_index(plan.stations.size, station => operate(station, clock))
+      tasks.each_index(plan.stations.size, station => operate(station, clock, shows_progress))
     })
 
     Floor.snapshot()
@@ -36,10 +37,12 @@ pub fn work(plan: Plan, units: [Unit], speed: Speed) -> Bench {
 
 type Turn = work(Job) | go_home
 
-fn operate(station: Size, clock: ShiftClock) {
+fn operate(station: Size, clock: ShiftClock, shows_progress: Bool) {
   while changed.wait_for_item(() => next_turn(station, clock)) is :ok(:work(job)) {
-    Floor.finish(station, attempt(job, clock.speed))
+    outcome = attempt(job, clock.speed)
+    aftermath = Floor.finish(station, outcome)
     changed.wake_all()
+    if shows_progress { progress.show_job(clock.elapsed(), job, outcome, aftermath) }
   }
 
   // The others may be waiting on a job of this station's that no longer fits in the shift.
