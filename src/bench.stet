@@ -97,6 +97,13 @@ pub fn Bench.start(edit self, station: Size, time_left: Duration) -> Job? {
 
 // Takes the tablet out of a station, and puts it in the line for whatever it needs next.
 pub fn Bench.finish(edit self, station: Size, outcome: Outcome) -> Aftermath {
+  // Only the tablet in this station is touched, and without a verdict it still needs the same step.
+  claim every at, unit in @units {
+    if (old @posts)[station].holds != at or outcome is not :passed | :failed {
+      unit.next == (old @units)[at].next and identical(unit.results, (old @units)[at].results)
+    }
+  }
+
   edit post = @posts[station]
   at = post.holds.take() else panic("only a station with a job finishes one")
   if outcome.is_fault() { post.faulted_units.add(at) }

@@ -61,11 +61,7 @@ pub fn Rules.best_earned(self, results: Results) -> Grade {
 pub type Decision = run(Step) | award(Grade)
 
 // A tablet that won't charge can't be wiped or tested.
-pub fn is_dead(results: Results) -> Bool {
-  claim result == (results.get(charge) == :failed)
-
-  results.get(charge) == :failed
-}
+pub fn is_dead(results: Results) -> Bool { results.get(charge) == :failed }
 
 // Whether this test could lift the tablet to some grade, and gain at least what it costs over every
 // grade that the tablet has already earned.
@@ -106,7 +102,7 @@ pub fn Rules.decide(self, results: Results) -> Decision {
     }
   }
 
-  claim if result is :award(grade) and not is_dead(results) {
+  claim if result is :award(grade) and results.get(charge) != :failed {
     (every step in @mandatory { results.has(step.name) }) and every other in @grades {
       if other.is_possible(results) and other.cents > grade.cents {
         cost_to_reach(other, results) > other.cents - grade.cents

@@ -47,6 +47,14 @@ spec fn shows_pass(runs: [Run], step: Str) -> Bool {
   any run in runs { run.step == step and run.outcome is :passed }
 }
 
+spec fn is_supported(row: Graded, unit: Unit) -> Bool {
+  unit.next is :award(grade)
+    and row.serial == unit.serial
+    and row.grade == grade.name
+    and row.outlet == grade.outlet
+    and every step in grade.requires { shows_pass(row.runs, step.name) }
+}
+
 pub fn of(plan: Plan, done: Bench, was_stopped: Bool) -> Report {
   // Each tablet is listed once: as graded if it has its grade, and otherwise as unfinished.
   claim result.graded.map(row => row.serial)
@@ -57,6 +65,11 @@ pub fn of(plan: Plan, done: Bench, was_stopped: Bool) -> Report {
   // Whatever is listed for resale is listed with its confirmed wipe.
   claim every row in result.graded {
     if row.outlet is :resale { shows_pass(row.runs, grading.wipe) }
+  }
+
+  // Each row has its own tablet's grade, and shows a pass on everything that the grade requires.
+  claim every row in result.graded {
+    any unit in done.units { is_supported(row, unit) }
   }
 
   var graded = List<Graded>(), unfinished = List<Unfinished>()
@@ -76,10 +89,7 @@ pub fn of(plan: Plan, done: Bench, was_stopped: Bool) -> Report {
 fn graded_row(plan: Plan, unit: Unit, grade: Grade) -> Graded {
   proved require unit.next == :award(grade)
 
-  // The row names the tablet's own grade, and shows a pass on everything that it requires.
-  claim result.serial == unit.serial and result.grade == grade.name
-  claim result.outlet == grade.outlet
-  claim every step in grade.requires { shows_pass(result.runs, step.name) }
+  claim is_supported(result, unit)
   claim if result.outlet is :resale { result.wiped }
   claim if result.wiped { shows_pass(result.runs, grading.wipe) }
 
