@@ -5,10 +5,15 @@
   list of unfinished ones. Here an unfinished unit gets its results and the grades that are still
   possible, but no grade, since grading it on what it has so far would let a fault lower its grade.
 - **Which tests are optional?** Every diagnostic test that the plan doesn't mark as mandatory.
-  Charging and wiping are always done, whatever they cost, since a tablet holds a customer's data.
+  Charging and wiping are always tried, whatever they cost, since a tablet holds a customer's data.
 - **What is "the most a test could add"?** The value of the best grade that requires it and is still
   possible, less the value of the best grade that the unit has already earned. The bench is stricter
   than that: it goes after a grade only if the gain covers all the tests that the grade still needs.
+- **Does a retry count against that limit?** Each try is judged alone, and what's already spent is
+  ignored, since otherwise a fault could lower a grade. Every try is counted in the shift's cost, so
+  with faults a test can cost more in all than it adds.
+- **May a tablet that couldn't be wiped go to repair or parts?** Yes, since the spec only bars resale.
+  The report says `"wiped": false`, and a plan can have any grade but its last resort require the wipe.
 
 ## Rules that must always hold
 1. No tablet is cleared for resale without a confirmed wipe and a pass on every test that its grade
@@ -20,3 +25,23 @@
    stop while a better grade could still repay its tests.
 5. Every tablet on the pallet is in the report exactly once, however the shift ends.
 6. A station holds one tablet at a time, and a tablet is in one station at a time.
+
+## Other rules
+- A test that would exactly break even is run. One that could add nothing isn't, even if it's free.
+- The bench aims for the grade with the most value left after its remaining tests. Of those tests, it
+  runs the one that the most worthwhile grades require, and of equals the cheapest.
+- A tablet waits for its next test even if a station for another is free.
+- Of two earned grades with the same value, the first in the plan is given.
+- A tablet that won't charge gets no other step. One that fails its wipe is still tested for the grades
+  that don't need it. A failed step is never repeated.
+- A free station takes the earliest tablet on the pallet that's waiting for it.
+- A step starts only if its usual time fits in what's left of the shift. One that's still running at
+  the end is interrupted, and gives no result.
+- A station that hasn't answered in twice the step's time, plus 20 ms of real time, has faulted.
+- A station tries a tablet's step three times, and then leaves it to the other stations.
+- A station that faults on three different tablets, with no pass or fail in between, is out of service
+  for the rest of the shift.
+- The program's own running time counts toward the shift, which shows only at a very high `--speed`.
+- Nothing is saved during a shift. SIGINT, SIGTERM and SIGHUP still give a report, but a kill doesn't.
+- Names are compared exactly. A repeated name, an unknown name or JSON field, a missing value and a
+  step that no station runs are refused before the shift begins. The pallet's other columns are ignored.
