@@ -3,7 +3,7 @@
 import sorted { SortedSet }
 import ./grading { Step }
 import ./plan { Plan, Station }
-import ./unit { Outcome, Unit }
+import ./unit { Outcome, Unit, has_one_more_run }
 
 // A station gives up on a tablet's step after this many faults, and leaves it to the others.
 const tries_per_station = 3
@@ -77,6 +77,8 @@ fn Bench.next_for(self, post: Post, time_left: Duration) -> Size? {
 pub fn Bench.start(edit self, station: Size, time_left: Duration) -> Job? {
   require station < @posts.size and @posts[station].holds is none
 
+  claim identical(@units, old @units)
+
   // A station is only ever given the step that its tablet's results call for.
   claim if result is some(job) {
     @posts[station].holds is some(at)
@@ -97,9 +99,18 @@ pub fn Bench.start(edit self, station: Size, time_left: Duration) -> Job? {
 
 // Takes the tablet out of a station, and puts it in the line for whatever it needs next.
 pub fn Bench.finish(edit self, station: Size, outcome: Outcome) -> Aftermath {
-  // Only the tablet in this station is touched, and without a verdict it still needs the same step.
+  // The tablet in this station gains one run, with this very outcome. No other tablet is touched.
   claim every at, unit in @units {
-    if (old @posts)[station].holds != at or outcome is not :passed | :failed {
+    if (old @posts)[station].holds == at {
+      has_one_more_run((old @units)[at], unit, @posts[station].station.name, outcome)
+    } else {
+      identical(unit, (old @units)[at])
+    }
+  }
+
+  // Without a verdict, it still needs the same step.
+  claim every at, unit in @units {
+    if outcome is not :passed | :failed {
       unit.next == (old @units)[at].next and identical(unit.results, (old @units)[at].results)
     }
   }

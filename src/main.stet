@@ -10,6 +10,8 @@ import ./progress
 import ./report
 import ./shift { Stations }
 import ./stand_ins
+import ./unit
+import ./bench
 
 // Grades a pallet of returned tablets on stand-in stations, and prints a report in JSON.
 data Options {
@@ -21,6 +23,13 @@ data Options {
 }
 
 Options is cli.Cli { plan as "PLAN", pallet as "PALLET", stand_ins as "STAND_INS" }
+
+// A tablet's results come from the stations by one route, and each link of it has its own claims.
+claim never uses Stations except [shift.attempt]
+claim never uses shift.attempt except [shift.operate]
+claim never uses shift.Floor.start except [shift.operate]
+claim never uses shift.Floor.finish except [shift.operate]
+claim never uses unit.Unit.record except [bench.Bench.finish]
 
 const all_graded: u8 = 0
 const some_unfinished: u8 = 1

@@ -38,6 +38,25 @@ pub fn work(plan: Plan, units: [Unit], speed: Speed, shows_progress: Bool = fals
 type Turn = work(Job) | go_home
 
 fn operate(station: Size, clock: ShiftClock, shows_progress: Bool) {
+  // A station runs only the job that the bench has just given it.
+  claim before attempt(job, _) {
+    last Floor.start(asked, _) returned some(given) and asked == station and given == job
+  }
+
+  // The bench is told how that job really ended, once, before the station asks for another.
+  claim before Floor.finish(told, outcome) {
+    told == station
+      and last attempt returned ended
+      and ended == outcome
+      and attempt.calls.size == Floor.finish.calls.size + 1
+  }
+
+  claim before Floor.start(asked, _) {
+    asked == station and attempt.calls.size == Floor.finish.calls.size
+  }
+
+  claim attempt.calls.size == Floor.finish.calls.size
+
   while changed.wait_for_item(() => next_turn(station, clock)) is :ok(:work(job)) {
     outcome = attempt(job, clock.speed)
     aftermath = Floor.finish(station, outcome)

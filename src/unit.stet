@@ -10,6 +10,11 @@ pub table verdict_of(outcome: Outcome) -> Verdict? {
   :station_error or :no_answer or :interrupted => none
 }
 
+claim every outcome: Outcome {
+  (verdict_of(outcome) == :passed) == (outcome is :passed)
+    and (verdict_of(outcome) == :failed) == (outcome is :failed)
+}
+
 pub fn Outcome.is_fault(self) -> Bool { self is :station_error | :no_answer }
 
 // One try at a step.
@@ -36,6 +41,10 @@ pub type Unit {
   claim every name, verdict in @results {
     any run in @runs { run.step == name and verdict_of(run.outcome) == verdict }
   }
+  // No run's pass or failure is lost.
+  claim every run in @runs {
+    if verdict_of(run.outcome) is some(verdict) { @results.get(run.step) == verdict }
+  }
 
 pub fn Unit.new(serial: Str, model: Str, rules: Frozen<Rules>) -> Unit {
   claim result.results.is_empty() and result.runs.is_empty()
@@ -53,9 +62,17 @@ pub fn Unit.next_step(self) -> read Step? {
   }
 }
 
+// Whether `now` has all of `was`'s runs, and then one of the step that it was waiting for.
+pub spec fn has_one_more_run(was: Unit, now: Unit, station: Str, outcome: Outcome) -> Bool {
+  was.next is :run(step)
+    and now.runs == was.runs + [Run { step: step.name, station, outcome, cents: step.cents }]
+}
+
 // Records how a station's try at the next step ended.
 pub fn Unit.record(edit self, station: Str, outcome: Outcome) {
   require @next is :run(_)
+
+  claim has_one_more_run(old self, self, station, outcome)
 
   // A fault or an interruption changes no result, and leaves the tablet waiting for the same step.
   claim if outcome is not :passed | :failed {
