@@ -3,7 +3,7 @@
 import sorted { SortedSet }
 import ./grading { Step }
 import ./plan { Plan, Station }
-import ./unit { Outcome, Unit, has_one_more_run }
+import ./unit { Outcome, Unit, are_same_tablets, has_one_more_run }
 
 // A station gives up on a tablet's step after this many faults, and leaves it to the others.
 const tries_per_station = 3
@@ -39,12 +39,11 @@ pub type Bench {
   lines: Map<Text, SortedSet<Size>>,
 }
   // The tablets are always the ones that it began with.
-  claim every method {
-    @units.size == (old @units).size
-      and every at, unit in @units { unit.serial == (old @units)[at].serial }
-  }
+  claim every method { are_same_tablets(old @units, @units) }
 
 pub fn Bench.new(plan: Plan, units: [Unit]) -> Bench {
+  claim identical(result.units, units)
+
   posts = plan.stations.map(station => Post {
     station,
     steps: station.steps.map(name => copy plan.steps[name]),
@@ -142,4 +141,8 @@ pub fn Bench.out_of_service(self) -> List<Text> {
 }
 
 // A copy, for reading the bench while it's shared.
-pub fn Bench.snapshot(self) -> Bench { self }
+pub fn Bench.snapshot(self) -> Bench {
+  claim identical(result, self)
+
+  self
+}

@@ -11,6 +11,10 @@ pub fn refuse(message: Str) -> never { fail Invalid { message } }
 
 // `what` says what the names are, as in "the station".
 pub fn refuse_repeats(what: Str, names: [Text]) {
+  claim succeeds == every later in 0..names.size {
+    every earlier in 0..later { names[earlier] != names[later] }
+  }
+
   var seen = Set<Text>()
   for name in names {
     if not seen.add(name) { refuse("{what} \"{name}\" is listed twice") }

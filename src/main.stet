@@ -43,6 +43,13 @@ fn load<T: Owned>(file: cli.File, parse: fn(Str) -> T fails Invalid) -> T {
 }
 
 fn run(options: Options) -> u8 {
+  // The shift is given the whole pallet, and the report is of the bench that the shift left.
+  claim before shift.work(_, units, _, _) {
+    last pallet.parse returned listed and identical(units, listed)
+  }
+
+  claim before report.of(_, done, _) { last shift.work returned left and identical(done, left) }
+
   the_plan = load(options.plan, text => plan.parse(text))
   units = load(options.pallet, text => pallet.parse(text, the_plan))
   stations = load(options.stand_ins, text => stand_ins.parse(text, the_plan, units, options.speed))

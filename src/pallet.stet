@@ -6,7 +6,30 @@ import ./unit { Unit }
 
 data Row is csv.Csv { serial: Name, model: Text }
 
+// Each row is one untested tablet, with the rules for its own model.
+spec fn are_listed(units: [Unit], rows: [Row], plan: Plan) -> Bool {
+  units.size == rows.size and every at, unit in units {
+    unit.serial == rows[at].serial
+      and unit.model == rows[at].model
+      and plan.models.get(unit.model) == unit.rules
+      and unit.runs.is_empty()
+  }
+}
+
 pub fn parse(text: Str, plan: Plan) -> List<Unit> {
+  claim if succeeds {
+    any csv.decode<Row>(read, _, _) returned rows {
+      read == text and are_listed(result, rows, plan)
+    }
+  }
+
+  // No serial is on the pallet twice.
+  claim if succeeds {
+    every later in 0..result.size {
+      every earlier in 0..later { result[earlier].serial != result[later].serial }
+    }
+  }
+
   rows = csv.decode<Row>(text, ',') catch e { refuse("{e}") }
   refuse_repeats("the serial", rows.map(row => copy row.serial))
   rows.map(row => {

@@ -25,13 +25,23 @@ const changed = tasks.Notify.new()
 
 // Returns the bench as it's left when the work runs out, the shift ends or the task is canceled.
 pub fn work(plan: Plan, units: [Unit], speed: Speed, shows_progress: Bool = false) -> Bench {
+  // There's one bench, which begins with all of these tablets and is returned as it was last seen.
+  claim Bench.new.calls.size == 1
+  claim before Bench.new(used, given) { identical(used, plan) and identical(given, units) }
+  claim last Bench.snapshot returned seen and identical(seen, result)
+
+  // A proof can't follow the bench while the tasks share it, so this rests on the check at the end.
+  claim unit.are_same_tablets(units, result.units)
+
   with Floor = Bench.new(plan, units) {
     clock = ShiftClock { began: Clock.monotonic(), length: plan.shift, speed }
     tasks.limit_waits(plan.shift / speed, () => {
       tasks.each_index(plan.stations.size, station => operate(station, clock, shows_progress))
     })
 
-    Floor.snapshot()
+    done = Floor.snapshot()
+    if not unit.are_same_tablets(units, done.units) { panic("the bench keeps its tablets") }
+    done
   }
 }
 

@@ -45,8 +45,19 @@ pub type Unit {
   claim every run in @runs {
     if verdict_of(run.outcome) is some(verdict) { @results.get(run.step) == verdict }
   }
+  claim every method { is_same_tablet(old self, self) }
+
+// Whether these are one tablet, graded by the same rules, whatever runs it has had.
+pub fn is_same_tablet(a: Unit, b: Unit) -> Bool {
+  a.serial == b.serial and a.model == b.model and a.rules == b.rules
+}
+
+pub fn are_same_tablets(a: [Unit], b: [Unit]) -> Bool {
+  a.size == b.size and every at in 0..a.size { is_same_tablet(a[at], b[at]) }
+}
 
 pub fn Unit.new(serial: Str, model: Str, rules: Frozen<Rules>) -> Unit {
+  claim result.serial == serial and result.model == model and result.rules == rules
   claim result.results.is_empty() and result.runs.is_empty()
 
   results = Results()

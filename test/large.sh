@@ -35,4 +35,8 @@ for grade in A B fixable salvage; do
   [ "$count" = 5000 ] || { echo "expected 5000 of grade $grade, but got $count"; exit 1; }
 done
 
+# Every tablet is listed once, in the pallet's order.
+sed -n 's/.*"serial": "\(.*\)",/\1/p' report > listed
+sed '1d; s/,.*//' pallet | cmp - listed
+
 grep -A1 stations_out_of_service report | grep -q wiper-1-1
