@@ -23,7 +23,8 @@ pub type Results = Map<Text, Verdict>
 
 // How one model of tablet is graded. Every tablet gets the mandatory steps, in their order.
 pub data Rules { mandatory: List<Step>, grades: List<Grade> }
-  where mandatory.any(step => step.name == wipe), grades.any(grade => grade.is_last_resort())
+  where mandatory.size >= 2 and mandatory[0].name == charge and mandatory[1].name == wipe,
+    grades.any(grade => grade.is_last_resort())
 
 // Whether a tablet can have this grade whatever is wrong with it.
 pub fn Grade.is_last_resort(self) -> Bool { @outlet is not :resale and @requires.is_empty() }
@@ -93,6 +94,12 @@ pub fn Rules.decide(self, results: Results) -> Decision {
   // No step is repeated, and an optional one is run only if it could repay its cost.
   claim if result is :run(step) {
     not results.has(step.name) and (@mandatory.has(step) or could_repay(self, results, step))
+  }
+
+  // Charging comes first, and nothing follows unless it passed. The wipe comes before any test.
+  claim if not results.has(charge) { result is :run(step) and step.name == charge }
+  claim if result is :run(step) and step.name != charge {
+    results.get(charge) == :passed and (step.name == wipe or results.has(wipe))
   }
 
   // No tablet is undersold, and unless it's dead, testing never stops too soon.

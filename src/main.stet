@@ -1,6 +1,7 @@
 // The command: reads the three input files, works one shift, and prints the report.
 import cli
 import io
+import json
 import sockets
 import system
 import ./input { Invalid }
@@ -31,6 +32,9 @@ claim never uses shift.Floor.start except [shift.operate]
 claim never uses shift.Floor.finish except [shift.operate]
 claim never uses unit.Unit.record except [bench.Bench.finish]
 
+// Nothing but the report, or the text of --help, goes to standard output.
+claim never uses Stdout except [deliver, cli.read, cli.report]
+
 const all_graded: u8 = 0
 const some_unfinished: u8 = 1
 const bad_input: u8 = 2
@@ -49,6 +53,8 @@ fn run(options: Options) -> u8 {
   }
 
   claim before report.of(_, done, _) { last shift.work returned left and identical(done, left) }
+  claim before deliver(findings) { last report.of returned made and findings == made }
+  claim if succeeds { deliver.calls.size == 1 }
 
   the_plan = load(options.plan, text => plan.parse(text))
   units = load(options.pallet, text => pallet.parse(text, the_plan))
@@ -69,6 +75,10 @@ fn run(options: Options) -> u8 {
 }
 
 fn deliver(findings: report.Report) -> u8 {
+  claim result == report_lost or (io.printed() is some(out) and json.means(out, findings))
+  claim result == report_lost or (result == all_graded) == findings.unfinished.is_empty()
+  claim (result == report_lost) == io.write_stdout failed _
+
   io.write_stdout(findings.to_json()) catch e {
     return complain(report_lost, "the report was lost: {e}")
   }

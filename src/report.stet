@@ -3,7 +3,7 @@ import json { Json }
 import ./bench { Bench }
 import ./grading { Cents, Grade, Outlet }
 import ./plan { Plan }
-import ./unit { Run, Unit }
+import ./unit { Run, Unit, shows_pass }
 
 pub data Report is Json {
   graded: List<Graded>,
@@ -43,16 +43,28 @@ table holdup(is_stranded: Bool, was_stopped: Bool) -> Holdup {
   false | false => :out_of_time
 }
 
-spec fn shows_pass(runs: [Run], step: Str) -> Bool {
-  any run in runs { run.step == step and run.outcome is :passed }
-}
-
-spec fn is_supported(row: Graded, unit: Unit) -> Bool {
+// The row has this tablet's own grade, value and runs, and those show all that the grade requires.
+spec fn describes_graded(row: Graded, unit: Unit) -> Bool {
   unit.next is :award(grade)
     and row.serial == unit.serial
+    and row.model == unit.model
     and row.grade == grade.name
     and row.outlet == grade.outlet
+    and row.value_cents == grade.cents
+    and row.runs == unit.runs
+    and row.wiped == shows_pass(row.runs, grading.wipe)
     and every step in grade.requires { shows_pass(row.runs, step.name) }
+}
+
+spec fn describes_unfinished(row: Unfinished, unit: Unit) -> Bool {
+  unit.next is :run(step)
+    and row.serial == unit.serial
+    and row.model == unit.model
+    and row.waiting_for == step.name
+    and row.runs == unit.runs
+    and row.wiped == shows_pass(row.runs, grading.wipe)
+    and row.possible_grades
+      == unit.rules.grades.filter(grade => grade.is_possible(unit.results)).map(grade => grade.name)
 }
 
 pub fn of(plan: Plan, done: Bench, was_stopped: Bool) -> Report {
@@ -67,9 +79,13 @@ pub fn of(plan: Plan, done: Bench, was_stopped: Bool) -> Report {
     if row.outlet is :resale { shows_pass(row.runs, grading.wipe) }
   }
 
-  // Each row has its own tablet's grade, and shows a pass on everything that the grade requires.
+  // Each row is true to a tablet with its serial.
   claim every row in result.graded {
-    any unit in done.units { is_supported(row, unit) }
+    any unit in done.units { describes_graded(row, unit) }
+  }
+
+  claim every row in result.unfinished {
+    any unit in done.units { describes_unfinished(row, unit) }
   }
 
   var graded = List<Graded>(), unfinished = List<Unfinished>()
@@ -89,9 +105,8 @@ pub fn of(plan: Plan, done: Bench, was_stopped: Bool) -> Report {
 fn graded_row(plan: Plan, unit: Unit, grade: Grade) -> Graded {
   proved require unit.next == :award(grade)
 
-  claim is_supported(result, unit)
+  claim describes_graded(result, unit)
   claim if result.outlet is :resale { result.wiped }
-  claim if result.wiped { shows_pass(result.runs, grading.wipe) }
 
   not_run = plan.steps.keys().filter(step => not unit.results.has(step))
   Graded {
@@ -118,6 +133,10 @@ fn drop_reason(unit: Unit, awarded: Grade, test_name: Str) -> DropReason {
 }
 
 fn unfinished_row(unit: Unit, waiting_for: Str, reason: Holdup) -> Unfinished {
+  proved require unit.next is :run(step) and step.name == waiting_for
+
+  claim describes_unfinished(result, unit)
+
   possible = unit.rules.grades.filter(grade => grade.is_possible(unit.results))
   Unfinished {
     serial: unit.serial,
@@ -132,4 +151,8 @@ fn unfinished_row(unit: Unit, waiting_for: Str, reason: Holdup) -> Unfinished {
 
 fn is_wiped(unit: Unit) -> Bool { unit.results.get(grading.wipe) == :passed }
 
-pub fn Report.to_json(self) -> Text { json.pretty(json.encode(self)) + "\n" }
+pub fn Report.to_json(self) -> Text {
+  claim json.means(result, self)
+
+  json.pretty(json.encode(self)) + "\n"
+}

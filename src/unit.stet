@@ -1,5 +1,5 @@
 // One tablet on its way through the bench. Its results change only here.
-import ./grading { Decision, Results, Rules, Step, Verdict }
+import ./grading { Decision, Results, Rules, Step, Verdict, charge, wipe }
 
 // How a step ended. Only the first two say anything about the tablet.
 pub type Outcome = passed | failed | station_error | no_answer | interrupted
@@ -19,6 +19,14 @@ pub fn Outcome.is_fault(self) -> Bool { self is :station_error | :no_answer }
 
 // One try at a step.
 pub data Run { step: Text, station: Text, outcome: Outcome, cents: grading.Cents }
+
+pub spec fn shows_pass(runs: [Run], step: Str) -> Bool {
+  any run in runs { run.step == step and run.outcome is :passed }
+}
+
+spec fn shows_verdict(runs: [Run], step: Str) -> Bool {
+  any run in runs { run.step == step and run.outcome is :passed | :failed }
+}
 
 pub type Unit {
   pub readonly serial: Text,
@@ -44,6 +52,11 @@ pub type Unit {
   // No run's pass or failure is lost.
   claim every run in @runs {
     if verdict_of(run.outcome) is some(verdict) { @results.get(run.step) == verdict }
+  }
+  // Nothing else is tried until it has been charged, and no test until its wipe has a verdict.
+  claim every at, run in @runs { run.step == charge or shows_pass(@runs[..at], charge) }
+  claim every at, run in @runs {
+    run.step == charge or run.step == wipe or shows_verdict(@runs[..at], wipe)
   }
   claim every method { is_same_tablet(old self, self) }
 
