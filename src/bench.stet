@@ -1,6 +1,6 @@
 // Which tablet is in which station, and which goes next. Stations and tablets are numbered by their
 // positions in the plan and the pallet.
-import sorted { SortedSet }
+import sorted { SortedMap }
 import ./grading { Step }
 import ./plan { Plan, Station }
 import ./unit { Outcome, Unit, are_same_tablets, has_one_more_run }
@@ -26,6 +26,9 @@ type Post {
   faulted_units: Set<Size> = Set(),
 }
 
+// The tablets that are waiting for one step. A SortedSet would do, but it has no claims.
+type Line = SortedMap<Size, ()>
+
 fn Post.is_in_service(self) -> Bool { @faulted_units.size < faulted_units_limit }
 
 fn Post.accepts(self, unit: Unit) -> Bool {
@@ -36,40 +39,103 @@ pub type Bench {
   pub readonly units: List<Unit>,
   posts: List<Post>,
   // The line for each step. A tablet is in one of them unless it's graded or in a station.
-  lines: Map<Text, SortedSet<Size>>,
+  lines: Map<Text, Line>,
 }
-  // The tablets are always the ones that it began with.
+  // A tablet is in one station at a time.
+  claim every later in 0..@posts.size {
+    every earlier in 0..later {
+      @posts[later].holds is none or @posts[later].holds != @posts[earlier].holds
+    }
+  }
+  // A station only holds a tablet that's waiting for a step that the station can run.
+  claim every post in @posts {
+    if post.holds is some(at) {
+      at < @units.size and @units[at].next is :run(step) and post.station.steps.has(step.name)
+    }
+  }
+  claim every post in @posts { post.steps.map(step => step.name) == post.station.steps }
+  // A line only has tablets that are waiting for its step, and that aren't in a station.
+  claim every _, line in @lines { line.is_valid() }
+  claim every name, line in @lines {
+    every entry in line.entries() {
+      entry.key < @units.size
+        and waits_for(@units[entry.key], name)
+        and not is_held(@posts, entry.key)
+    }
+  }
+  // The tablets and the stations are always the ones that it began with.
   claim every method { are_same_tablets(old @units, @units) }
+  claim every method {
+    @posts.map(post => post.station) == (old @posts).map(post => post.station)
+  }
+
+spec fn waits_for(unit: Unit, name: Str) -> Bool { unit.next is :run(step) and step.name == name }
+
+spec fn is_held(posts: [Post], at: Int) -> Bool {
+  any post in posts { post.holds == at }
+}
+
+spec fn are_others_alone(was: [Post], now: [Post], station: Int) -> Bool {
+  now.size == was.size and every at in 0..now.size { at == station or identical(now[at], was[at]) }
+}
 
 pub fn Bench.new(plan: Plan, units: [Unit]) -> Bench {
   claim identical(result.units, units)
+  claim result.posts.map(post => post.station) == plan.stations
+  claim every post in result.posts { post.holds is none }
 
   posts = plan.stations.map(station => Post {
     station,
     steps: station.steps.map(name => copy plan.steps[name]),
   })
 
-  var lines = Map<Text, SortedSet<Size>>()
-  for name, _ in plan.steps { lines[name] = SortedSet.new() }
+  var lines = Map<Text, Line>()
+  for name, _ in plan.steps { lines[name] = SortedMap.new() }
   for at, unit in units { join_line(edit lines, at, unit) }
   Bench { units: copy units, posts, lines }
 }
 
-fn join_line(edit lines: Map<Text, SortedSet<Size>>, at: Size, unit: Unit) {
+fn join_line(edit lines: Map<Text, Line>, at: Size, unit: Unit) {
   step = unit.next_step() else return
-  if not lines[step.name].add(at) { panic("a tablet joins a line only when it's in none") }
+  if lines[step.name].put(at, ()) is not none {
+    panic("a tablet joins a line only when it's in none")
+  }
 }
 
 // The earliest tablet on the pallet that this station could finish a step on in the time left.
 // Favoring the earliest means that a short shift grades some tablets, and doesn't half-test all.
 fn Bench.next_for(self, post: Post, time_left: Duration) -> Size? {
+  claim if result is some(at) {
+    at < @units.size
+      and not is_held(@posts, at)
+      and post.accepts(@units[at])
+      and any step in post.steps {
+        waits_for(@units[at], step.name) and step.duration <= time_left
+      }
+  }
+
   if not post.is_in_service() { return none }
   heads = post.steps.filter_map(step => {
     if step.duration > time_left { return none }
-    @lines[step.name].iter().first_where(at => post.accepts(@units[at]))
+    @first_in_line(post, step.name)
   })
 
   heads.min()
+}
+
+fn Bench.first_in_line(self, post: Post, step: Str) -> Size? {
+  claim if result is some(at) {
+    at < @units.size
+      and waits_for(@units[at], step)
+      and not is_held(@posts, at)
+      and post.accepts(@units[at])
+  }
+
+  for entry in @lines[step].iter() {
+    if post.accepts(@units[entry.key]) { return entry.key }
+  }
+
+  none
 }
 
 // Moves a tablet into a free station, if one is waiting for it.
@@ -77,6 +143,7 @@ pub fn Bench.start(edit self, station: Size, time_left: Duration) -> Job? {
   require station < @posts.size and @posts[station].holds is none
 
   claim identical(@units, old @units)
+  claim are_others_alone(old @posts, @posts, station)
 
   // A station is only ever given the step that its tablet's results call for.
   claim if result is some(job) {
@@ -86,9 +153,19 @@ pub fn Bench.start(edit self, station: Size, time_left: Duration) -> Job? {
       and @units[at].next == :run(job.step)
   }
 
+  // The job goes to this station, which can run it, and its tablet wasn't in another.
+  claim if result is some(job) {
+    job.station == @posts[station].station.name
+      and @posts[station].station.steps.has(job.step.name)
+      and @posts[station].holds is some(at)
+      and not is_held(old @posts, at)
+  }
+
+  claim if result is none { identical(self, old self) }
+
   at = try @next_for(@posts[station], time_left)
   step = @units[at].next_step() else panic("a tablet in a line has a next step")
-  if not @lines[step.name].remove(at) { panic("a tablet is in the line for its next step") }
+  if @lines[step.name].remove(at) is none { panic("a tablet is in the line for its next step") }
 
   edit post = @posts[station]
   post.holds = at
@@ -106,6 +183,8 @@ pub fn Bench.finish(edit self, station: Size, outcome: Outcome) -> Aftermath {
       identical(unit, (old @units)[at])
     }
   }
+
+  claim @posts[station].holds is none and are_others_alone(old @posts, @posts, station)
 
   // Without a verdict, it still needs the same step.
   claim every at, unit in @units {

@@ -10,7 +10,7 @@ pub data Plan {
   steps: Map<Text, Step>,
   models: Map<Text, Frozen<Rules>>,
   stations: List<Station>,
-}
+} where every name, step in steps { step.name == name }
 
 type Seconds = Int where 1 <= it
 
