@@ -32,6 +32,9 @@ type Line = SortedMap<Size, ()>
 fn Post.is_in_service(self) -> Bool { @faulted_units.size < faulted_units_limit }
 
 fn Post.accepts(self, unit: Unit) -> Bool {
+  // Only faults make a station turn a tablet away.
+  claim if @faulted_units.is_empty() and not unit.runs.any(run => run.outcome.is_fault()) { result }
+
   @is_in_service() and unit.faults_at(@station.name) < tries_per_station
 }
 
@@ -63,6 +66,10 @@ pub type Bench {
         and not is_held(@posts, entry.key)
     }
   }
+  // No tablet is forgotten: until it's graded, it's in a station or in the line for its next step.
+  claim every at, unit in @units {
+    if unit.next is :run(step) { is_held(@posts, at) or is_in_line(@lines, step.name, at) }
+  }
   // The tablets and the stations are always the ones that it began with.
   claim every method { are_same_tablets(old @units, @units) }
   claim every method {
@@ -73,6 +80,20 @@ spec fn waits_for(unit: Unit, name: Str) -> Bool { unit.next is :run(step) and s
 
 spec fn is_held(posts: [Post], at: Int) -> Bool {
   any post in posts { post.holds == at }
+}
+
+spec fn is_in_line(lines: Map<Text, Line>, step: Str, at: Size) -> Bool {
+  lines.get(step) is some(line) and line.has(at)
+}
+
+// Whether this tablet is free, and this station could finish its next step in the time left.
+spec fn Bench.could_start(self, post: Post, at: Size, time_left: Duration) -> Bool {
+  at < @units.size
+    and not is_held(@posts, at)
+    and post.accepts(@units[at])
+    and any step in post.steps {
+      waits_for(@units[at], step.name) and step.duration <= time_left
+    }
 }
 
 spec fn are_others_alone(was: [Post], now: [Post], station: Int) -> Bool {
@@ -91,7 +112,15 @@ pub fn Bench.new(plan: Plan, units: [Unit]) -> Bench {
 
   var lines = Map<Text, Line>()
   for name, _ in plan.steps { lines[name] = SortedMap.new() }
-  for at, unit in units { join_line(edit lines, at, unit) }
+  for at, unit in units {
+    invariant every _, line in lines { line.is_valid() }
+    invariant every earlier in 0..at {
+      if units[earlier].next is :run(step) { is_in_line(lines, step.name, earlier) }
+    }
+
+    join_line(edit lines, at, unit)
+  }
+
   Bench { units: copy units, posts, lines }
 }
 
@@ -105,13 +134,9 @@ fn join_line(edit lines: Map<Text, Line>, at: Size, unit: Unit) {
 // The earliest tablet on the pallet that this station could finish a step on in the time left.
 // Favoring the earliest means that a short shift grades some tablets, and doesn't half-test all.
 fn Bench.next_for(self, post: Post, time_left: Duration) -> Size? {
-  claim if result is some(at) {
-    at < @units.size
-      and not is_held(@posts, at)
-      and post.accepts(@units[at])
-      and any step in post.steps {
-        waits_for(@units[at], step.name) and step.duration <= time_left
-      }
+  claim if result is some(at) { @could_start(post, at, time_left) }
+  claim every at in 0..@units.size {
+    if @could_start(post, at, time_left) { result is some(first) and first <= at }
   }
 
   if not post.is_in_service() { return none }
@@ -129,6 +154,12 @@ fn Bench.first_in_line(self, post: Post, step: Str) -> Size? {
       and waits_for(@units[at], step)
       and not is_held(@posts, at)
       and post.accepts(@units[at])
+  }
+
+  claim every at, unit in @units {
+    if waits_for(unit, step) and not is_held(@posts, at) and post.accepts(unit) {
+      result is some(first) and first <= at
+    }
   }
 
   for entry in @lines[step].iter() {
@@ -159,6 +190,13 @@ pub fn Bench.start(edit self, station: Size, time_left: Duration) -> Job? {
       and @posts[station].station.steps.has(job.step.name)
       and @posts[station].holds is some(at)
       and not is_held(old @posts, at)
+  }
+
+  // A station is never left idle while a tablet could start on it, and takes the earliest.
+  claim every at in 0..@units.size {
+    if (old self).could_start((old @posts)[station], at, time_left) {
+      result is not none and @posts[station].holds is some(first) and first <= at
+    }
   }
 
   claim if result is none { identical(self, old self) }
@@ -206,6 +244,10 @@ pub fn Bench.finish(edit self, station: Size, outcome: Outcome) -> Aftermath {
 
 // Whether nothing is running, and nothing more can start.
 pub fn Bench.is_done(self, time_left: Duration) -> Bool {
+  claim result == every post in @posts {
+    post.holds is none and every at in 0..@units.size { not @could_start(post, at, time_left) }
+  }
+
   @posts.all(post => post.holds is none) and @posts.all(post => @next_for(post, time_left) is none)
 }
 
