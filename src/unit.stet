@@ -35,6 +35,8 @@ pub type Unit {
   pub readonly results: Results,
   pub readonly runs: List<Run>,
   pub readonly next: Decision,
+  // Its results at the start, and after each verdict since.
+  stages: ProofOnly<List<Results>>,
 }
   // What happens next depends only on the results, and never on the faults among the runs.
   claim @next == @rules.decide(@results)
@@ -58,7 +60,20 @@ pub type Unit {
   claim every at, run in @runs {
     run.step == charge or run.step == wipe or shows_verdict(@runs[..at], wipe)
   }
+  // It reached its results from none, by one verdict at a time on the step that they called for.
+  claim @stages.size > 0
+    and @stages[0].is_empty()
+    and identical(@stages[@stages.size - 1], @results)
+  claim every at in 1..@stages.size {
+    @rules.decide(@stages[at - 1]) is :run(step)
+      and @results.get(step.name) is some(verdict)
+      and is_extended(@stages[at - 1], @stages[at], step.name, verdict)
+  }
   claim every method { is_same_tablet(old self, self) }
+
+spec fn is_extended(was: Results, now: Results, step: Text, verdict: Verdict) -> Bool {
+  now.entry_list() == was.entry_list() + [MapEntry { key: step, value: verdict }]
+}
 
 // Whether these are one tablet, graded by the same rules, whatever runs it has had.
 pub fn is_same_tablet(a: Unit, b: Unit) -> Bool {
@@ -75,7 +90,7 @@ pub fn Unit.new(serial: Str, model: Str, rules: Frozen<Rules>) -> Unit {
 
   results = Results()
   next = rules.decide(results)
-  Unit { serial, model, rules, results, runs: [], next }
+  Unit { serial, model, rules, results, runs: [], next, stages: proof_only([results]) }
 }
 
 // The step that the tablet is waiting for, or none once it has its grade.
@@ -112,6 +127,7 @@ pub fn Unit.record(edit self, station: Str, outcome: Outcome) {
   if verdict_of(outcome) is some(verdict) {
     @results[step.name] = verdict
     @next = @rules.decide(@results)
+    @stages = proof_only(@stages + [@results])
   }
 }
 
@@ -119,4 +135,37 @@ pub fn Unit.record(edit self, station: Str, outcome: Outcome) {
 pub fn Unit.faults_at(self, station: Str) -> Int {
   step = @next_step() else return 0
   @runs.count(run => run.step == step.name and run.station == station and run.outcome.is_fault())
+}
+
+// Whether no step passed for one of these and failed for the other. Their faults may be anything.
+spec fn are_consistent(a: Unit, b: Unit) -> Bool {
+  every run in a.runs {
+    every other in b.runs {
+      if run.step == other.step
+          and run.outcome is :passed | :failed
+          and other.outcome is :passed | :failed {
+        run.outcome == other.outcome
+      }
+    }
+  }
+}
+
+// Take one tablet through two shifts, say one with faults and one without. If it's graded in both,
+// it has the same grade, since it went through the same stages.
+pub proof fn faults_never_change_a_grade(a: Unit, b: Unit) {
+  require is_same_tablet(a, b) and are_consistent(a, b)
+
+  claim if a.next is :award(one) and b.next is :award(other) { one == other }
+
+  stages_match(a, b, min(a.stages.size, b.stages.size) - 1)
+}
+
+proof fn stages_match(a: Unit, b: Unit, at: Int) {
+  require is_same_tablet(a, b) and are_consistent(a, b)
+  require 0 <= at < a.stages.size and at < b.stages.size
+
+  claim identical(a.stages[at], b.stages[at])
+
+  maps_go_by_entries()
+  if at > 0 { stages_match(a, b, at - 1) }
 }
