@@ -9,11 +9,15 @@ pub data Invalid { message: Text }
 
 pub fn refuse(message: Str) -> never { fail Invalid { message } }
 
-// `what` says what the names are, as in "the station".
-pub fn refuse_repeats(what: Str, names: [Text]) {
-  claim succeeds == every later in 0..names.size {
+pub spec fn are_distinct(names: [Text]) -> Bool {
+  every later in 0..names.size {
     every earlier in 0..later { names[earlier] != names[later] }
   }
+}
+
+// `what` says what the names are, as in "the station".
+pub fn refuse_repeats(what: Str, names: [Text]) {
+  claim succeeds == are_distinct(names)
 
   var seen = Set<Text>()
   for name in names {

@@ -47,6 +47,9 @@ fn load<T: Owned>(file: cli.File, parse: fn(Str) -> T fails Invalid) -> T {
 }
 
 fn run(options: Options) -> u8 {
+  claim before pallet.parse(_, used) { last plan.parse returned read and identical(used, read) }
+  claim before shift.work(used, _, _, _) { last plan.parse returned read and identical(used, read) }
+
   // The shift is given the whole pallet, and the report is of the bench that the shift left.
   claim before shift.work(_, units, _, _) {
     last pallet.parse returned listed and identical(units, listed)

@@ -1,6 +1,6 @@
 // Reads the list of tablets on the pallet.
 import csv
-import ./input { Name, refuse, refuse_repeats }
+import ./input { Name, are_distinct, refuse, refuse_repeats }
 import ./plan { Plan }
 import ./unit { Unit }
 
@@ -24,11 +24,7 @@ pub fn parse(text: Str, plan: Plan) -> List<Unit> {
   }
 
   // No serial is on the pallet twice.
-  claim if succeeds {
-    every later in 0..result.size {
-      every earlier in 0..later { result[earlier].serial != result[later].serial }
-    }
-  }
+  claim if succeeds { are_distinct(result.map(unit => unit.serial)) }
 
   rows = csv.decode<Row>(text, ',') catch e { refuse("{e}") }
   refuse_repeats("the serial", rows.map(row => copy row.serial))

@@ -1,7 +1,7 @@
 // Reads the plan: the grades, what they're worth, what the tests cost and which stations run them.
 import json { Json }
 import ./grading { Cents, Grade, Outlet, Rules, Step }
-import ./input { Name, refuse, refuse_repeats }
+import ./input { Name, are_distinct, refuse, refuse_repeats }
 
 pub data Station { name: Name, steps: List<Text> }
 
@@ -30,17 +30,72 @@ data TestEntry { name: Name, cents: Cents, seconds: Seconds, mandatory: Bool = f
 // `requires` has no default, or leaving it out would clear untested tablets for resale.
 data GradeEntry { name: Name, outlet: Outlet, requires: List<Text> }
 
+// The step has the name and the cost that the file gives it.
+spec fn PlanFile.has_step(self, step: Step) -> Bool {
+  (step.name == grading.charge and step.cents == @charge.cents)
+    or (step.name == grading.wipe and step.cents == @wipe.cents)
+    or any test in @tests { test.name == step.name and test.cents == step.cents }
+}
+
+// Each grade goes where the file says, requires all that it lists, and has this model's value.
+spec fn PlanFile.has_grades(self, grades: [Grade], values: Map<Text, Cents>) -> Bool {
+  grades.size == @grades.size and every at, grade in grades {
+    grade.name == @grades[at].name
+      and grade.outlet == @grades[at].outlet
+      and grade.requires.map(step => step.name) == @grades[at].requires
+      and values.get(grade.name) == grade.cents
+      and every step in grade.requires { @has_step(step) }
+  }
+}
+
+// After the charge and the wipe come the tests that the file marks as mandatory, and no others.
+spec fn PlanFile.has_mandatory(self, steps: [Step]) -> Bool {
+  steps.map(step => step.name)
+    == [grading.charge, grading.wipe] + @tests.filter(test => test.mandatory).map(test => test.name)
+}
+
+spec fn PlanFile.describes(self, plan: Plan) -> Bool {
+  plan.stations == @stations and every model, rules in plan.models {
+    @values.get(model) is some(values)
+      and @has_grades(rules.grades, values)
+      and @has_mandatory(rules.mandatory)
+  }
+}
+
 pub fn parse(text: [u8]) -> Plan {
+  claim if succeeds {
+    any json.decode_strict<PlanFile>(read, _, _) returned file {
+      read == text and file.describes(result)
+    }
+  }
+
   file = json.decode_strict<PlanFile>(text) catch e { refuse("{e}") }
+  plan_of(file)
+}
+
+fn plan_of(file: PlanFile) -> Plan {
+  claim if succeeds { file.describes(result) }
+
+  // Two stations with one name would be one machine with two tablets in it.
+  claim if succeeds { are_distinct(result.stations.map(station => station.name)) }
+
   entries = all_steps(file)
   steps: Map<Text, Step> = Map.of(entries, entry => (copy entry.name, entry.step()))
+  prove every name, step in steps { step.name == name and file.has_step(step) }
   check_grades(file.grades, steps)
   check_stations(file.stations, steps)
 
   mandatory = entries.filter(entry => entry.mandatory).map(entry => entry.step())
+  prove file.has_mandatory(mandatory)
   var models = Map<Text, Frozen<Rules>>()
   for model, values in file.values {
-    grades = priced_grades(file.grades, steps, model, values)
+    invariant every name, rules in models {
+      file.values.get(name) is some(priced)
+        and file.has_grades(rules.grades, priced)
+        and file.has_mandatory(rules.mandatory)
+    }
+
+    grades = priced_grades(file, steps, model, values)
     models[model] = Frozen.of(Rules { mandatory, grades })
   }
 
@@ -106,18 +161,22 @@ fn check_stations(stations: [Station], steps: Map<Text, Step>) {
 }
 
 fn priced_grades(
-  grades: [GradeEntry],
+  file: PlanFile,
   steps: Map<Text, Step>,
   model: Str,
   values: Map<Text, Cents>,
 ) -> List<Grade> {
+  proved require every name, step in steps { step.name == name and file.has_step(step) }
+
+  claim if succeeds { file.has_grades(result, values) }
+
   for name, _ in values {
-    if not grades.any(grade => grade.name == name) {
+    if not file.grades.any(grade => grade.name == name) {
       refuse("the model \"{model}\" has a value for \"{name}\", which isn't a grade")
     }
   }
 
-  grades.map(grade => Grade {
+  file.grades.map(grade => Grade {
     name: grade.name,
     outlet: grade.outlet,
     requires: grade.requires.map(name => copy steps[name]),
