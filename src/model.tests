@@ -8,67 +8,132 @@ import ./main
 type Cost = Int where 0 <= it <= 6
 type Value = Int where 0 <= it <= 15
 type Test = x | y | z
-type Defect = charge | wipe | x | y | z
+type Step = charge | wipe | x | y | z
+type Outlet = resale | repair | parts
+type Model = m | n
 
-data Tier { is_resale: Bool, requires: [Bool; 3], value: Value }
+// `requires` has a flag for each Step, and `values` a value for each Model.
+data Tier { outlet: Outlet, requires: [Bool; 5], values: [Value; 2] }
+data Tablet { model: Model, defects: Defects }
 data Breakdown { station: StationNumber, hangs: Bool, first_job: JobCount, jobs: JobCount? }
-type StationNumber = Int where 0 <= it < 4
+type StationNumber = Int where 0 <= it < 5
 type JobCount = Int where 1 <= it <= 4
-type Defects = List<Defect> where it.size <= 2
+type Defects = List<Step> where it.size <= 2
+type Tablets = List<Tablet> where 3 <= it.size <= 6
 type Breakdowns = List<Breakdown> where it.size <= 4
+type ShortShift = Int where 200 <= it <= 700
 
-data World { costs: [Cost; 3], is_x_mandatory: Bool, tiers: [Tier; 3], parts_value: Value }
-
-data Listing is Json { graded: List<Row>, unfinished: List<Row> }
-data Row { serial: Text, grade: Text?, runs: List<Try> }
-data Try { step: Text, outcome: Text }
-
-fn Tier.tests(self) -> List<Test> { Test.all.filter(test => @requires[Int(test)]) }
-
-// The grades are named 0 to 3, and the last is for parts.
-fn World.grades(self) -> List<Tier> {
-  (copy @tiers[..]) + [Tier { is_resale: false, requires: [false; 3], value: @parts_value }]
+data World {
+  costs: [Cost; 3],
+  is_mandatory: [Bool; 3],
+  tiers: [Tier; 3],
+  is_last_resort_repair: Bool,
+  last_resort_values: [Value; 2],
+  spare_station_steps: [Bool; 5],
 }
 
-fn quoted(names: [Str]) -> Text { names.map(name => json.quote(name)).join(",") }
+const charge_cents = 8
+const wipe_cents = 9
+
+data Listing is Json { graded: List<Row>, unfinished: List<Row> }
+
+data Row {
+  serial: Text,
+  model: Model,
+  wiped: Bool,
+  runs: List<Try>,
+  grade: Text?,
+  outlet: Outlet?,
+  value_cents: Int?,
+  dropped: List<Drop> = [],
+  waiting_for: Step?,
+  possible_grades: List<Text> = [],
+}
+
+data Try { step: Step, station: Text, outcome: Text, cents: Int }
+data Drop { step: Step, reason: Text }
+
+fn flagged(flags: [Bool]) -> List<Step> { Step.all.filter(step => flags[Int(step)]) }
+fn number(name: Str) -> Int { name.to_int() else panic("it's named by its number") }
+fn Test.step(self) -> Step { Step.from_name(@name) else panic("a test is a step") }
+
+// What a tablet has to pass for this grade.
+fn Tier.needs(self) -> List<Step> {
+  Step.all.filter(step => @requires[Int(step)] or (step is :wipe and @outlet is :resale))
+}
+
+// The grades are named 0 to 3, and the last requires nothing.
+fn World.grades(self) -> List<Tier> {
+  outlet: Outlet = if @is_last_resort_repair { :repair } else { :parts }
+  (copy @tiers[..]) + [Tier { outlet, requires: [false; 5], values: @last_resort_values }]
+}
+
+// The stations are named 0 to 4.
+fn World.stations(self) -> List<List<Step>> {
+  [[:charge, :wipe], [:charge, :wipe], [:x, :y], [:y, :z], flagged(@spare_station_steps)]
+}
+
+fn World.cents(self, step: Step) -> Int {
+  if Test.from_name(step.name) is some(test) { return @costs[Int(test)] }
+  if step is :charge { charge_cents } else { wipe_cents }
+}
+
+data PlanFile is Json {
+  shift_seconds: Int,
+  charge: Effort,
+  wipe: Effort,
+  tests: List<TestEntry>,
+  grades: List<GradeEntry>,
+  values: Map<Text, Map<Text, Int>>,
+  stations: List<StationEntry>,
+}
+
+data Effort { cents: Int, seconds: Int }
+data TestEntry { name: Test, cents: Int, seconds: Int, mandatory: Bool }
+data GradeEntry { name: Text, outlet: Outlet, requires: List<Step> }
+data StationEntry { name: Text, steps: List<Step> }
 
 fn World.plan(self, shift_seconds: Int) -> Text {
-  tests = Test.all.map(test => {
-    is_mandatory = test is :x and @is_x_mandatory
-    `{"name":"`
-      + "{test}"
-      + `","seconds":60,"cents":`
-      + "{@costs[Int(test)]}"
-      + `,"mandatory":`
-      + "{is_mandatory}}"
-  })
-
-  var grades = List<Text>(), values = List<Text>()
+  var grades = List<GradeEntry>(), values = Map<Text, Map<Text, Int>>()
   for at, tier in @grades() {
-    outlet = if tier.is_resale { "resale" } else { "parts" }
-    requires = quoted(tier.tests().map(test => test.name))
-    grades.push("\{\"name\":\"{at}\",\"outlet\":\"{outlet}\",\"requires\":[{requires}]}")
-    values.push("\"{at}\":{tier.value}")
+    grades.push(GradeEntry { name: "{at}", outlet: tier.outlet, requires: flagged(tier.requires) })
+    for model in Model.all {
+      values.get_or_insert(model.name, Map()).put("{at}", tier.values[Int(model)])
+    }
   }
 
-  """
-    \{"shift_seconds": {shift_seconds},
-     "charge": \{"cents": 9, "seconds": 90}, "wipe": \{"cents": 9, "seconds": 70},
-     "tests": [{tests.join(",")}], "grades": [{grades.join(",")}],
-     "values": \{"m": \{{values.join(",")}}},
-     "stations": [
-       \{"name": "0", "steps": ["charge", "wipe"]}, \{"name": "1", "steps": ["charge", "wipe"]},
-       \{"name": "2", "steps": ["x", "y"]}, \{"name": "3", "steps": ["y", "z"]}]}
-    """
+  var stations = List<StationEntry>()
+  for at, steps in @stations() { stations.push(StationEntry { name: "{at}", steps }) }
+
+  json.encode(PlanFile {
+    shift_seconds,
+    charge: Effort { cents: charge_cents, seconds: 90 },
+    wipe: Effort { cents: wipe_cents, seconds: 70 },
+    tests: Test.all.map(test => TestEntry {
+      name: test,
+      cents: @costs[Int(test)],
+      seconds: 60,
+      mandatory: @is_mandatory[Int(test)],
+    }),
+    grades,
+    values,
+    stations,
+  })
+}
+
+fn pallet(tablets: [Tablet]) -> Text {
+  var text = "serial,model\n"
+  for at, tablet in tablets { text.add("{at},{tablet.model}\n") }
+  text
 }
 
 data Script is Json { defects: Map<Text, List<Text>>, faults: List<ScriptedFault> }
 data ScriptedFault { station: Text, kind: Text, first_job: Int, last_job: Int? }
 
-fn script(tablets: [Defects], breakdowns: [Breakdown]) -> Text {
+fn script(tablets: [Tablet], breakdowns: [Breakdown]) -> Text {
   var defects = Map<Text, List<Text>>()
   for at, tablet in tablets {
-    defects["{at}"] = Set.of(tablet.map(defect => "{defect}")).keys()
+    defects["{at}"] = Set.of(tablet.defects.map(defect => "{defect}")).keys()
   }
 
   faults = breakdowns.map(breakdown => ScriptedFault {
@@ -81,94 +146,143 @@ fn script(tablets: [Defects], breakdowns: [Breakdown]) -> Text {
   json.encode(Script { defects, faults })
 }
 
-fn had(runs: [Try], step: Str, outcome: Str) -> Bool {
+fn had(runs: [Try], step: Step, outcome: Str) -> Bool {
   runs.any(run => run.step == step and run.outcome == outcome)
 }
 
-// What a tablet is worth on these runs, if it goes on to pass the tests in `luck` as well.
-fn World.worth(self, runs: [Try], luck: [Test]) -> Int {
-  reached = @grades().filter(tier => {
-    (not tier.is_resale or had(runs, "wipe", "passed"))
-      and tier.tests().all(test => had(runs, test.name, "passed") or luck.has(test))
-  })
-
-  reached.map(tier => Int(tier.value)).max() else panic("parts is always reached")
+fn is_settled(runs: [Try], step: Step) -> Bool {
+  had(runs, step, "passed") or had(runs, step, "failed")
 }
 
-// Every set of tests that the tablet could still pass.
-fn futures(runs: [Try]) -> List<List<Test>> {
-  var sets: List<List<Test>> = [[]]
-  for test in Test.all {
-    if had(runs, test.name, "passed") or had(runs, test.name, "failed") { continue }
-    sets.append(sets.map(set => set + [test]))
+fn Tier.is_open(self, runs: [Try]) -> Bool { not @needs().any(step => had(runs, step, "failed")) }
+
+// The steps that passed or failed, in order.
+fn Row.route(self) -> List<Step> {
+  @runs.filter(run => run.outcome == "passed" or run.outcome == "failed").map(run => run.step)
+}
+
+// What a tablet is worth on these runs, if it goes on to pass the steps in `luck` as well.
+fn World.worth(self, model: Model, runs: [Try], luck: [Step]) -> Int {
+  reached = @grades().filter(tier => {
+    tier.needs().all(step => had(runs, step, "passed") or luck.has(step))
+  })
+
+  reached.map(tier => Int(tier.values[Int(model)])).max() else panic("the last resort is reached")
+}
+
+// Every set of steps that the tablet could still pass.
+fn futures(runs: [Try]) -> List<List<Step>> {
+  var sets: List<List<Step>> = [[]]
+  for step in Step.all {
+    if not is_settled(runs, step) { sets.append(sets.map(set => set + [step])) }
   }
 
   sets
 }
 
 // The largest difference that passing this test makes, in any future.
-fn World.most_added(self, runs: [Try], test: Test) -> Int {
+fn World.most_added(self, model: Model, runs: [Try], test: Step) -> Int {
   gains = futures(runs).filter(luck => luck.has(test)).filter_map(luck => {
-    matters = @worth(runs, luck) > @worth(runs, luck.filter(other => other != test))
-    if matters { @worth(runs, luck) - @worth(runs, []) } else { none }
+    worth = @worth(model, runs, luck)
+    matters = worth > @worth(model, runs, luck.filter(other => other != test))
+    if matters { worth - @worth(model, runs, []) } else { none }
   })
 
   gains.max() else 0
 }
 
-fn World.check_runs(self, row: Row, defects: [Defect]) {
+fn World.check_runs(self, row: Row, tablet: Tablet) {
+  expect row.model == tablet.model and row.wiped == had(row.runs, :wipe, "passed")
   for at, run in row.runs {
-    is_defect = defects.any(defect => defect.name == run.step)
-    expect run.outcome != if is_defect { "passed" } else { "failed" }
-    test = Test.from_name(run.step) else continue
-    if test is :x and @is_x_mandatory { continue }
-    most = @most_added(row.runs[..at], test)
-    expect most > 0 and @costs[Int(test)] <= most
+    earlier = row.runs[..at]
+    expect run.outcome != if tablet.defects.has(run.step) { "passed" } else { "failed" }
+    expect @stations()[number(run.station)].has(run.step) and run.cents == @cents(run.step)
+    expect not is_settled(earlier, run.step)
+    expect run.step is :charge or had(earlier, :charge, "passed")
+
+    test = Test.from_name(run.step.name) else continue
+    expect is_settled(earlier, :wipe)
+    if @is_mandatory[Int(test)] { continue }
+    most = @most_added(row.model, earlier, run.step)
+    expect most > 0 and @cents(run.step) <= most
   }
 }
 
-fn World.check_grade(self, row: Row) {
-  tier = @grades()[(row.grade else "").to_int() else panic("a grade is named by its number")]
-  expect not tier.is_resale or had(row.runs, "wipe", "passed")
-  expect tier.tests().all(test => had(row.runs, test.name, "passed"))
-  expect tier.value == @worth(row.runs, [])
-  if had(row.runs, "charge", "failed") { return }
+fn World.check_graded(self, row: Row) {
+  tier = @grades()[number(row.grade else "")]
+  value = Int(tier.values[Int(row.model)])
+  expect row.outlet == tier.outlet and row.value_cents == value
+  expect tier.needs().all(step => had(row.runs, step, "passed"))
+  expect value == @worth(row.model, row.runs, [])
+  expect row.dropped.map(drop => drop.step)
+    == Step.all.filter(step => not is_settled(row.runs, step))
+  if had(row.runs, :charge, "failed") {
+    expect row.dropped.all(drop => drop.reason == "would_not_charge")
+    return
+  }
+
+  expect is_settled(row.runs, :wipe)
+  expect Test.all.all(test => not @is_mandatory[Int(test)] or is_settled(row.runs, test.step()))
 
   // However lucky it was from here, more tests wouldn't make a profit.
   for luck in futures(row.runs) {
-    expect @worth(row.runs, luck) - luck.sum(test => @costs[Int(test)]) <= tier.value
+    expect @worth(row.model, row.runs, luck) - luck.sum(step => @cents(step)) <= value
+  }
+
+  better =
+    @grades().filter(other => other.values[Int(row.model)] > value and other.is_open(row.runs))
+  for drop in row.dropped {
+    could_lift = better.any(other => other.needs().has(drop.step))
+    expect drop.reason == if could_lift { "cannot_repay_cost" } else { "cannot_change_grade" }
   }
 }
 
-fn work_shift(plan: Str, stand_ins: Str) -> Listing {
+// `calm` is the same tablet's row after a whole shift with no faults.
+fn World.check_unfinished(self, row: Row, calm: Row) {
+  expect row.route() + [row.waiting_for else panic("it's waiting")]
+    == calm.route().first_items(row.route().size + 1)
+  for at, tier in @grades() {
+    expect row.possible_grades.has("{at}") == tier.is_open(row.runs)
+  }
+
+  expect row.possible_grades.has(calm.grade else "")
+}
+
+fn work_shift(plan: Str, tablets: [Tablet], breakdowns: [Breakdown]) -> Listing {
   write_file("plan", plan)
-  write_file("pallet", "serial,model\n0,m\n1,m\n2,m\n")
-  write_file("script", stand_ins)
+  write_file("pallet", pallet(tablets))
+  write_file("script", script(tablets, breakdowns))
   ended = run_command("plan pallet script --quiet")
   listing = json.decode<Listing>(ended.stdout) catch _ { panic("there's a report") }
   expect ended.exit_code == if listing.unfinished.is_empty() { 0 } else { 1 }
+
+  serials = (listing.graded + listing.unfinished).map(row => number(row.serial))
+  expect serials.sorted() == List.filled_by(tablets.size, at => at)
   listing
 }
 
 test "every report obeys the spec, and faults never change a grade" (
   world: World,
-  tablets: [Defects; 3],
+  tablets: Tablets,
   breakdowns: Breakdowns,
-  is_short: Bool,
+  short_shift: ShortShift?,
 ) with scenarios {
   scenarios.run(main.main, autostart: false, () => {
-    calm = work_shift(world.plan(28800), script(tablets, []))
-    rough = work_shift(world.plan(if is_short { 400 } else { 28800 }), script(tablets, breakdowns))
+    calm = work_shift(world.plan(28800), tablets, [])
+    rough = work_shift(world.plan(short_shift else 28800), tablets, breakdowns)
     expect calm.unfinished.is_empty()
 
-    rows = rough.graded + rough.unfinished
-    expect rows.map(row => copy row.serial).sorted() == ["0", "1", "2"]
-    for row in calm.graded + rows {
-      at = row.serial.to_int() else panic("a tablet is named by its number")
+    for row in calm.graded + rough.graded {
+      at = number(row.serial)
       world.check_runs(row, tablets[at])
-      if row.grade is none { continue }
-      world.check_grade(row)
-      expect row.grade == calm.graded[at].grade
+      world.check_graded(row)
+      expect row.grade == calm.graded[at].grade and row.route() == calm.graded[at].route()
+    }
+
+    for row in rough.unfinished {
+      at = number(row.serial)
+      world.check_runs(row, tablets[at])
+      world.check_unfinished(row, calm.graded[at])
     }
   })
 }
