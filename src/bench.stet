@@ -162,8 +162,22 @@ fn Bench.first_in_line(self, post: Post, step: Str) -> Size? {
     }
   }
 
-  for entry in @lines[step].iter() {
-    if post.accepts(@units[entry.key]) { return entry.key }
+  post.first_accepted(@lines[step], @units)
+}
+
+fn Post.first_accepted(self, line: Line, units: [Unit]) -> Size? {
+  proved require line.is_valid() and every entry in line.entries() { entry.key < units.size }
+
+  claim if result is some(at) {
+    at < units.size and @accepts(units[at]) and any entry in line.entries() { entry.key == at }
+  }
+
+  claim every entry in line.entries() {
+    if @accepts(units[entry.key]) { result is some(first) and first <= entry.key }
+  }
+
+  for entry in line.iter() {
+    if @accepts(units[entry.key]) { return entry.key }
   }
 
   none
