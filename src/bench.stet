@@ -275,6 +275,17 @@ pub fn Bench.out_of_service(self) -> List<Text> {
   @posts.filter(post => not post.is_in_service()).map(post => copy post.station.name)
 }
 
+// Whether these are the tablets on the bench, in order.
+pub fn Bench.has_just(self, pallet: [Unit]) -> Bool {
+  claim result == are_same_tablets(pallet, @units)
+
+  pallet.size == @units.size and every at, unit in @units {
+    unit.serial == pallet[at].serial
+      and unit.model == pallet[at].model
+      and unit.rules == pallet[at].rules
+  }
+}
+
 // A copy, for reading the bench while it's shared.
 pub fn Bench.snapshot(self) -> Bench {
   claim identical(result, self)

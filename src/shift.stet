@@ -40,7 +40,7 @@ pub fn work(plan: Plan, units: [Unit], speed: Speed, shows_progress: Bool = fals
     })
 
     done = Floor.snapshot()
-    if not unit.are_same_tablets(units, done.units) { panic("the bench keeps its tablets") }
+    if not done.has_just(units) { panic("the bench keeps its tablets") }
     done
   }
 }

@@ -76,11 +76,11 @@ spec fn is_extended(was: Results, now: Results, step: Text, verdict: Verdict) ->
 }
 
 // Whether these are one tablet, graded by the same rules, whatever runs it has had.
-pub fn is_same_tablet(a: Unit, b: Unit) -> Bool {
+pub spec fn is_same_tablet(a: Unit, b: Unit) -> Bool {
   a.serial == b.serial and a.model == b.model and a.rules == b.rules
 }
 
-pub fn are_same_tablets(a: [Unit], b: [Unit]) -> Bool {
+pub spec fn are_same_tablets(a: [Unit], b: [Unit]) -> Bool {
   a.size == b.size and every at in 0..a.size { is_same_tablet(a[at], b[at]) }
 }
 
@@ -167,5 +167,14 @@ proof fn stages_match(a: Unit, b: Unit, at: Int) {
   claim identical(a.stages[at], b.stages[at])
 
   maps_go_by_entries()
-  if at > 0 { stages_match(a, b, at - 1) }
+  if at > 0 {
+    stages_match(a, b, at - 1)
+
+    // Both had the same step next, and it gave them the same verdict.
+    if a.rules.decide(a.stages[at - 1]) is :run(step) {
+      prove a.results.has(step.name) and b.results.has(step.name)
+      prove a.results.get(step.name) == b.results.get(step.name)
+      prove a.stages[at].entry_list() == b.stages[at].entry_list()
+    }
+  }
 }
