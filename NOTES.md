@@ -23,8 +23,11 @@
    the fault, or is listed as unfinished.
 4. No tablet is undersold: it gets the most valuable grade that it has earned, and testing doesn't
    stop while a better grade could still repay its tests.
-5. Every tablet on the pallet is in the report exactly once, however the shift ends.
+5. Every tablet on the pallet is in the report exactly once, however the shift ends. Its row has all
+   of its runs, as the stations answered them, and the value of its grade.
 6. A station holds one tablet at a time, and a tablet is in one station at a time.
+7. A station gets only a step that it can run.
+8. A tablet is charged before anything else, and gets no test until its wipe has passed or failed.
 
 ## Other rules
 - A test that would exactly break even is run. One that could add nothing isn't, even if it's free.
@@ -37,7 +40,8 @@
 - A free station takes the earliest tablet on the pallet that's waiting for it.
 - A step starts only if its usual time fits in what's left of the shift. One that's still running at
   the end is interrupted, and gives no result.
-- A station that hasn't answered in twice the step's time, plus 20 ms of real time, has faulted.
+- A station that hasn't answered in twice the step's time, plus 20 ms of real time, has faulted. Its
+  tablet goes back in line, and a later answer is ignored.
 - A station tries a tablet's step three times, and then leaves it to the other stations.
 - A station that faults on three different tablets, with no pass or fail in between, is out of service
   for the rest of the shift.

@@ -38,25 +38,57 @@ tablet fails, and `faults`. A fault makes a station answer with an `error`, or `
 - `stations_out_of_service` names the stations that kept faulting.
 
 ## What's proved
-For any grades, values and costs, once they've been read:
+These hold for a plan and a pallet of any size, in a run that doesn't crash.
+
+**From the files to the report**
+- Each grade has the outlet, the required steps, their costs and the value that the plan gives it, and
+  the mandatory tests are the ones that it marks. No two stations share a name.
+- Each row of the pallet is one tablet, graded by its own model's values, and no serial is repeated.
+- The bench begins with all of those tablets, and never adds, drops or swaps one.
+- The report lists each tablet on the bench once, as graded or as unfinished. A row has all of its
+  tablet's runs, and is `wiped` just when they show a passed wipe. A graded row has its grade's outlet
+  and value. The JSON that's printed is that report.
+
+**Grades**
 - A tablet that's reported for resale has a passed wipe among its runs, and every graded tablet has a
   passed run of each step that its grade requires.
-- A run counts as passed or failed only if the station answered so.
-- A station is handed only the step that its tablet's results call for. If that's an optional test,
-  then some grade that's still possible requires it, and is worth more than every grade the tablet has
-  earned, by at least the test's cost.
-- A fault changes no tablet's results, and a tablet's next step or grade depends on its results alone.
+- A station's task runs the job that the bench gave it, and reports a pass or a failure only if the
+  station answered so. The bench records just that, on the tablet in that station. Nothing else can
+  record a run.
 - A tablet gets the most valuable grade that it has earned. Unless it won't charge, it isn't graded
   before its mandatory steps, or while a better grade could repay the tests that it still needs.
-- The report lists each tablet on the bench once, as graded or as unfinished.
+- Faults never change a grade. If a tablet is graded in two shifts on the same plan, and no step
+  passed in one and failed in the other, it has the same grade in both, whatever faults either had.
+
+**Stations**
+- A tablet gets no other step until it has been charged, and no test until its wipe has passed or failed.
+- A station is handed only a step that it can run, and that its tablet's results call for. If that's
+  an optional test, then some grade that's still possible requires it, and is worth more than every
+  grade the tablet has earned, by at least the test's cost.
+- The bench never has a tablet in two stations. Until it's graded, it's in a station or in the line for
+  its next step.
+- A free station that asks for work gets the earliest tablet that it can run in the time left, unless
+  it's out of service or has given up on that tablet. The bench is done just when no station has a
+  tablet, and none could get one.
+
+## Where the proofs stop
+- A proof can't follow the bench while the stations' tasks share it, so the bench's steps and a task's
+  calls are proved separately. Two things that join them are **checked at run time**, and end the
+  program without a report if they fail: that a station is free before it gets a job, and that the shift
+  ends with the tablets that it began with.
+- A station is believed. One that reports a wipe that it didn't do can't be caught, and one that's still
+  working after the bench has given up on it may overlap with its tablet's next job.
+- Stet's JSON and CSV readers are trusted, and the proof about faults uses its model of a Map.
 
 ## What's only tested
-- Reading the three files, writing the JSON, the reasons in the report, and the summary.
-- The tasks that carry jobs to the stations and answers back: that an answer goes to the right tablet,
-  and that no station or tablet is given two jobs at once. The bench also checks at run time that a
-  station is free before it gets a job.
-- That a whole shift with faults gives each tablet its fault-free grade or none. This is tried on
-  generated plans, and with calls that are lost, late or out of order.
-- The order of the tests, retries, time limits, signals, and that the shift ends.
+- Opening the files, that valid input is accepted, the other refusals, and the steps' times.
+- That each station has one task, that idle ones are woken, that the program doesn't crash, and that
+  the shift ends. These are tried with tasks in any order, and calls that are lost or late.
+- That a shift with enough time and no faults grades every tablet.
+- The order of the tests, when a station gives up or goes out of service, time limits and signals.
+- The report's `dropped`, `reason` and `stations_out_of_service`, the summary and the stand-ins.
 
-The built program is tested on 20,000 tablets and 60 stations, which takes about two seconds.
+A separate model of the spec judges the reports of generated shifts, with and without faults. They
+have up to six tablets of two models, grades for every outlet that may require any step, and shifts
+that end early. The built program is tested on 20,000 tablets and 60 stations, which takes about two
+seconds.
