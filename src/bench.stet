@@ -75,6 +75,8 @@ pub type Bench {
   claim every method {
     @posts.map(post => post.station) == (old @posts).map(post => post.station)
   }
+  // A tablet changes only when its station finishes a job.
+  claim every method except [finish] { identical(@units, old @units) }
 
 spec fn waits_for(unit: Unit, name: Str) -> Bool { unit.next is :run(step) and step.name == name }
 
@@ -187,7 +189,6 @@ fn Post.first_accepted(self, line: Line, units: [Unit]) -> Size? {
 pub fn Bench.start(edit self, station: Size, time_left: Duration) -> Job? {
   require station < @posts.size and @posts[station].holds is none
 
-  claim identical(@units, old @units)
   claim are_others_alone(old @posts, @posts, station)
 
   // A station is only ever given the step that its tablet's results call for.
