@@ -59,6 +59,11 @@ fn run(options: Options) -> u8 {
   claim before deliver(findings) { last report.of returned made and findings == made }
   claim if succeeds { deliver.calls.size == 1 }
 
+  // Signals are caught from before the shift until its report is out, however long that takes.
+  claim before shift.work(_, _, _, _) { Signals.catch called }
+  claim before Signals.release(_, _) { deliver returned _ }
+  claim before sockets.until_signal(_, grace, _) { grace == forever }
+
   the_plan = load(options.plan, text => plan.parse(text))
   units = load(options.pallet, text => pallet.parse(text, the_plan))
   stations = load(options.stand_ins, text => stand_ins.parse(text, the_plan, units, options.speed))
