@@ -46,6 +46,7 @@
 - A station that faults on three different tablets, with no pass or fail in between, is out of service
   for the rest of the shift.
 - The program's own running time counts toward the shift, which shows only at a very high `--speed`.
-- Nothing is saved during a shift. SIGINT, SIGTERM and SIGHUP still give a report, but a kill doesn't.
+- Nothing is saved during a shift. SIGINT, SIGTERM and SIGHUP still give the whole report, however long
+  its reader takes, and the program then ends by that signal. A second Ctrl-C or a kill ends it at once.
 - Names are compared exactly. A repeated name, an unknown name or JSON field, a missing value and a
   step that no station runs are refused before the shift begins. The pallet's other columns are ignored.

@@ -4,6 +4,7 @@ import io
 import json
 import sockets
 import system
+import tasks
 import ./input { Invalid }
 import ./pallet
 import ./plan
@@ -68,15 +69,17 @@ fn run(options: Options) -> u8 {
   units = load(options.pallet, text => pallet.parse(text, the_plan))
   stations = load(options.stand_ins, text => stand_ins.parse(text, the_plan, units, options.speed))
 
-  // A signal ends the shift early, and what's been found so far is still reported.
-  (done, received) = sockets.until_signal([:int, :term, :hup], 5s, () => {
-    with Stations = stations {
+  ((findings, exit_code), received) = sockets.until_signal([:int, :term, :hup], forever, () => {
+    done = with Stations = stations {
       shift.work(the_plan, units, options.speed, not options.quiet)
     }
+
+    // A signal ends the shift early, and what's been found so far is still reported.
+    made = report.of(the_plan, done, was_stopped: tasks.is_canceled())
+    delivered = tasks.uncanceled(forever, () => deliver(made))
+    (made, delivered)
   })
 
-  findings = report.of(the_plan, done, was_stopped: received is not none)
-  exit_code = deliver(findings)
   if not options.quiet { progress.show_summary(findings) }
   if received is some(signal) { Signals.exit_with_signal(signal) }
   exit_code
