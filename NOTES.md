@@ -46,6 +46,7 @@
 - A station that faults on three different tablets, with no pass or fail in between, is out of service
   for the rest of the shift.
 - The program's own running time counts toward the shift, which shows only at a very high `--speed`.
+- The report follows the last line of progress. After a signal, progress that isn't read is dropped.
 - Nothing is saved during a shift. SIGINT, SIGTERM and SIGHUP still give the whole report, however long
   its reader takes, and the program then ends by that signal. A second Ctrl-C or a kill ends it at once.
 - Names are compared exactly. A repeated name, an unknown name or JSON field, a missing value and a

@@ -8,7 +8,8 @@ and repay its cost. The stations are stand-ins, which act out a script of defect
     tmp/main example/plan.json example/pallet.csv example/stand-ins.json --speed 3600 > /tmp/report.json
 
 `--speed 3600` runs an hour in a second. Without it, the shift takes real time. Progress goes to
-standard error, unless you pass `--quiet`. Ctrl-C ends the shift early, and still prints the report.
+standard error, unless you pass `--quiet`, and pausing it doesn't hold up the stations. Ctrl-C ends
+the shift early, and still prints the report.
 
 It exits with 0 if every tablet was graded, 1 if some are unfinished, 2 for a mistake in the input and
 3 if the report couldn't be written.

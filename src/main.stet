@@ -1,5 +1,6 @@
 // The command: reads the three input files, works one shift, and prints the report.
 import cli
+import exec
 import io
 import json
 import sockets
@@ -35,6 +36,7 @@ claim never uses unit.Unit.record except [bench.Bench.finish]
 
 // Nothing but the report, or the text of --help, goes to standard output.
 claim never uses Stdout except [deliver, cli.read, cli.report]
+claim before Exec.standard_stream(stream) { stream is :error }
 
 const all_graded: u8 = 0
 const some_unfinished: u8 = 1
@@ -70,12 +72,14 @@ fn run(options: Options) -> u8 {
   stations = load(options.stand_ins, text => stand_ins.parse(text, the_plan, units, options.speed))
 
   ((findings, exit_code), received) = sockets.until_signal([:int, :term, :hup], forever, () => {
-    done = with Stations = stations {
-      shift.work(the_plan, units, options.speed, not options.quiet)
+    // A signal ends the shift early, and what's been found so far is still reported.
+    made = with Stations = stations, progress.Backlog = progress.new_backlog() {
+      progress.show_during(() => {
+        done = shift.work(the_plan, units, options.speed, not options.quiet)
+        report.of(the_plan, done, was_stopped: tasks.is_canceled())
+      })
     }
 
-    // A signal ends the shift early, and what's been found so far is still reported.
-    made = report.of(the_plan, done, was_stopped: tasks.is_canceled())
     delivered = tasks.uncanceled(forever, () => deliver(made))
     (made, delivered)
   })

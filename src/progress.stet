@@ -1,14 +1,59 @@
 // The lines on standard error, for whoever is watching the shift.
+import exec
+import net
+import queue
+import tasks
 import ./bench { Aftermath, Job }
 import ./grading { Outlet }
 import ./report { Report }
 import ./unit { Outcome, Run }
 
+// The lines that are waiting to be written.
+pub shared port Backlog = queue.Queue<LogLine> { handle }
+
+// It has no limit, since the report keeps every run anyway.
+pub fn new_backlog() -> queue.Queue<LogLine> { queue.Queue<LogLine>.new(Size.max_items()) }
+
+fn backlog(take request: queue.Request<LogLine>) -> queue.Response<LogLine> {
+  Backlog.handle(request)
+}
+
+fn post(take line: LogLine) {
+  if not queue.try_put(backlog, line) { panic("the backlog is open while there's work") }
+}
+
+// Runs `work`, and writes its progress from another task, so that it never waits for a reader.
+pub inline fn show_during<R: Owned>(work: fn() -> R) -> R {
+  stream: net.ConnId? = if Exec.standard_stream(:error) is :ok(opened) { opened } else { none }
+  (finished, _) = tasks.all(
+    () => {
+      finished = work()
+      queue.close(backlog)
+      finished
+    },
+    () => write_backlog(stream),
+  )
+
+  // A signal cancels the writer before the last lines are posted.
+  tasks.uncanceled(1s, () => write_backlog(stream))
+  finished
+}
+
+// Log blocks every task while it waits, so it's only for a standard error that can't be opened.
+fn write_backlog(stream: net.ConnId?) {
+  while queue.pop(backlog) is :ok(line) {
+    match stream {
+      some(opened) => _ = Net.write(opened, "{line.unquoted()}\n")
+      none => Log.line(line)
+    }
+  }
+}
+
 pub fn show_job(elapsed: Duration, job: Job, outcome: Outcome, aftermath: Aftermath) {
   time = clock_face(elapsed)
-  Log.line("{time} {job.station}: {job.serial} {job.step.name} {outcome}")
-  if aftermath.grade is some(grade) { Log.line("{time} {job.serial} is graded {grade}") }
-  if not aftermath.is_in_service { Log.line("{time} {job.station} is out of service") }
+  post("{time} {job.station}: {job.serial} {job.step.name} {outcome}")
+  if aftermath.grade is some(grade) { post("{time} {job.serial} is graded {grade}") }
+  if not aftermath.is_in_service { post("{time} {job.station} is out of service") }
 }
 
 fn clock_face(elapsed: Duration) -> LogLine {

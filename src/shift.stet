@@ -26,7 +26,7 @@ const changed = tasks.Notify.new()
 // Returns the bench as it's left when the work runs out, the shift ends or the task is canceled.
 // It may use no stream or file, since a stalled one would stop every station but not the clock.
 pub fn work(plan: Plan, units: [Unit], speed: Speed, shows_progress: Bool = false) -> Bench
-    uses Stations, Clock, tasks {
+    uses Stations, Clock, tasks, progress.Backlog {
   // There's one bench, which begins with all of these tablets and is returned as it was last seen.
   claim Bench.new.calls.size == 1
   claim before Bench.new(used, given) { identical(used, plan) and identical(given, units) }

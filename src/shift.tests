@@ -43,7 +43,7 @@ FakeStations is Stations {
   }
 }
 
-with Watch = Watcher {}
+with Watch = Watcher {}, progress.Backlog = progress.new_backlog()
 
 fn grades(done: Bench) -> Text {
   names = done.units.map(unit => if unit.next is :award(grade) { copy grade.name } else { "-" })
