@@ -42,6 +42,14 @@ test "a step takes its time, divided by the speed" {
   }
 }
 
+// A test's own clock only counts whole milliseconds, so this looks at the wait that's asked for.
+test "a step that's sped up to a millisecond or two isn't rounded up" {
+  with Stations = stand_ins("\{}", speed: 50_000) {
+    expect wipe("wiper-1", 1, "T1") is :passed
+    expect Timer.sleep.calls.map(call => call.args.time) == [1200us]
+  }
+}
+
 fn complaint(script: Str) -> Text {
   _ = stand_ins(script) catch Invalid(invalid) { return invalid.message }
   "none"
