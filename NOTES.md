@@ -45,7 +45,8 @@
 - A station tries a tablet's step three times, and then leaves it to the other stations.
 - A station that faults on three different tablets, with no pass or fail in between, is out of service
   for the rest of the shift.
-- The program's own running time counts toward the shift, which shows only at a very high `--speed`.
+- The program's own running time, about 0.1 ms a step, counts toward the shift. So less gets done at
+  a `--speed` that makes steps last only a millisecond or two.
 - The report follows the last line of progress. After a signal, progress that isn't read is dropped.
 - Nothing is saved during a shift. SIGINT, SIGTERM and SIGHUP still give the whole report, however long
   its reader takes, and the program then ends by that signal. A second Ctrl-C or a kill ends it at once.

@@ -1,7 +1,6 @@
 // Stand-in stations, which act out a script of what's wrong with the tablets and with themselves.
 // The bench never sees the script, and learns only what a station answers.
 import json { Json }
-import tasks
 import ./bench { Job }
 import ./input { refuse }
 import ./plan { Plan }
@@ -46,7 +45,7 @@ pub StandIns is Stations {
   fn run(self, job: Job) -> Stations.run {
     fault = @script.faults.first_where(fault => fault.hits(job))?.kind
     time = if fault == :hang { forever } else { job.step.duration / @speed }
-    if tasks.sleep(time) is not :woke { return :canceled }
+    if Timer.sleep(time) is :timed_out | :canceled { return :canceled }
     if fault is not none { return :error }
 
     is_defect = @script.defects.get(job.serial) is some(steps) and steps.has(job.step.name)

@@ -1,4 +1,5 @@
 import sim
+import tasks
 import ./input { Invalid }
 import ./samples { example_plan, tablets }
 
