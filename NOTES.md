@@ -6,9 +6,9 @@
   possible, but no grade, since grading it on what it has so far would let a fault lower its grade.
 - **Which tests are optional?** Every diagnostic test that the plan doesn't mark as mandatory.
   Charging and wiping are always tried, whatever they cost, since a tablet holds a customer's data.
-- **What is "the most a test could add"?** The value of the best grade that requires it and is still
-  possible, less the value of the best grade that the unit has already earned. The bench is stricter
-  than that: it goes after a grade only if the gain covers all the tests that the grade still needs.
+- **What is "the most a test could add"?** The most that passing it could change the unit's value,
+  whatever the other tests show. The bench is stricter than that: it goes after a grade only if the
+  gain covers all the tests that the grade still needs.
 - **Does a retry count against that limit?** Each try is judged alone, and what's already spent is
   ignored, since otherwise a fault could lower a grade. Every try is counted in the shift's cost, so
   with faults a test can cost more in all than it adds.
@@ -30,7 +30,8 @@
 8. A tablet is charged before anything else, and gets no test until its wipe has passed or failed.
 
 ## Other rules
-- A test that would exactly break even is run. One that could add nothing isn't, even if it's free.
+- A test that would exactly break even is run. One that can't lead to a grade worth more than the
+  tablet has earned isn't, even if it's free.
 - The bench aims for the grade with the most value left after its remaining tests. Of those tests, it
   runs the one that the most worthwhile grades require, and of equals the cheapest.
 - A tablet waits for its next test even if a station for another is free.

@@ -64,8 +64,9 @@ These hold for a plan and a pallet of any size, in a run that doesn't crash.
 **Stations**
 - A tablet gets no other step until it has been charged, and no test until its wipe has passed or failed.
 - A station is handed only a step that it can run, and that its tablet's results call for. If that's
-  an optional test, then some grade that's still possible requires it, and is worth more than every
-  grade the tablet has earned, by at least the test's cost.
+  an optional test, then some grade that's still possible requires it, and is worth more, by at least
+  the test's cost, than any grade that the tablet has earned or would earn by that grade's other tests.
+  No other possible grade would leave more once its own tests were paid for.
 - The bench never has a tablet in two stations. Until it's graded, it's in a station or in the line for
   its next step.
 - A free station that asks for work gets the earliest tablet that it can run in the time left, unless

@@ -81,6 +81,17 @@ pub spec fn cost_to_reach(grade: Grade, results: Results) -> Int {
   grade.requires.filter(step => not results.has(step.name)).sum(step => step.cents)
 }
 
+// Whether this test is on the way to a grade that no other beats, once their tests are paid for.
+spec fn leads_to_best_net(rules: Rules, results: Results, step: Step) -> Bool {
+  any goal in rules.grades {
+    goal.requires.has(step) and goal.is_possible(results) and every other in rules.grades {
+      if other.is_possible(results) {
+        other.cents - cost_to_reach(other, results) <= goal.cents - cost_to_reach(goal, results)
+      }
+    }
+  }
+}
+
 // This depends on nothing but the results, and so not on which stations are free or working. If it
 // did, a fault could change the order of the tests, and with it which ones repay their cost.
 pub fn Rules.decide(self, results: Results) -> Decision {
@@ -94,6 +105,11 @@ pub fn Rules.decide(self, results: Results) -> Decision {
   // No step is repeated, and an optional one is run only if it could repay its cost.
   claim if result is :run(step) {
     not results.has(step.name) and (@mandatory.has(step) or could_repay(self, results, step))
+  }
+
+  // An optional test is run only for the grade that would leave the most after all of its tests.
+  claim if result is :run(step) {
+    @mandatory.has(step) or leads_to_best_net(self, results, step)
   }
 
   // Charging comes first, and nothing follows unless it passed. The wipe comes before any test.
@@ -153,4 +169,52 @@ fn most_telling(tests: [Step], prospects: [Grade]) -> Step {
   }
 
   tests.max_by(step => (demand.get(step.name) else 0, -step.cents)) else panic("there's a test")
+}
+
+spec fn has_no_repeats(steps: [Step]) -> Bool {
+  every later in 0..steps.size {
+    every earlier in 0..later { steps[earlier] != steps[later] }
+  }
+}
+
+// Whether `goal`'s tests would earn `other` even if `step` were left out.
+spec fn is_reached_without(step: Step, goal: Grade, other: Grade, results: Results) -> Bool {
+  has_no_repeats(other.requires) and other.is_possible(results) and every needed in other.requires {
+    results.has(needed.name) or (needed != step and goal.requires.has(needed))
+  }
+}
+
+// The harm that the rules on costs are there to prevent. A test gets no credit for what the other
+// tests would add without it, so one of 500 cents isn't run to lift a tablet from 990 to 1,000.
+pub proof fn a_test_never_costs_more_than_it_could_add(rules: Rules, results: Results) {
+  claim if rules.decide(results) is :run(step) and not rules.mandatory.has(step) {
+    any goal in rules.grades {
+      goal.requires.has(step) and goal.is_possible(results) and every other in rules.grades {
+        if is_reached_without(step, goal, other, results) { step.cents <= goal.cents - other.cents }
+      }
+    }
+  }
+
+  if rules.decide(results) is :run(step) {
+    prove every goal in rules.grades {
+      every other in rules.grades {
+        if goal.requires.has(step) and is_reached_without(step, goal, other, results) {
+          cost_to_reach(other, results) + step.cents <= cost_to_reach(goal, results)
+        }
+      }
+    } by {
+      some_cost_no_more(other.untested(results) + [step], goal.untested(results))
+    }
+  }
+}
+
+proof fn some_cost_no_more(few: [Step], all: [Step]) {
+  claim if has_no_repeats(few) and few.all(step => all.has(step)) {
+    few.sum(step => step.cents) <= all.sum(step => step.cents)
+  }
+
+  if few.size > 0 and all.find(few[few.size - 1]) is some(at) {
+    some_cost_no_more(few[..few.size - 1], all.without(at))
+    sum_without(all, at, step => step.cents)
+  }
 }

@@ -182,13 +182,11 @@ fn futures(runs: [Try]) -> List<List<Step>> {
 
 // The largest difference that passing this test makes, in any future.
 fn World.most_added(self, model: Model, runs: [Try], test: Step) -> Int {
-  gains = futures(runs).filter(luck => luck.has(test)).filter_map(luck => {
-    worth = @worth(model, runs, luck)
-    matters = worth > @worth(model, runs, luck.filter(other => other != test))
-    if matters { worth - @worth(model, runs, []) } else { none }
+  gains = futures(runs).map(luck => {
+    @worth(model, runs, luck) - @worth(model, runs, luck.filter(other => other != test))
   })
 
-  gains.max() else 0
+  gains.max() else panic("there's a future")
 }
 
 fn World.check_runs(self, row: Row, tablet: Tablet) {

@@ -79,6 +79,11 @@ fn plan_of(file: PlanFile) -> Plan {
   // Two stations with one name would be one machine with two tablets in it.
   claim if succeeds { are_distinct(result.stations.map(station => station.name)) }
 
+  // A step that a grade listed twice would count twice in its cost.
+  claim if succeeds {
+    every grade in file.grades { are_distinct(grade.requires) }
+  }
+
   entries = all_steps(file)
   steps: Map<Text, Step> = Map.of(entries, entry => (copy entry.name, entry.step()))
   prove every name, step in steps { step.name == name and file.has_step(step) }
@@ -128,6 +133,8 @@ pub fn Plan.check_step_names(self, owner: Str, names: [Text]) {
 }
 
 fn check_step_names(owner: Str, names: [Text], steps: Map<Text, Step>) {
+  claim if succeeds { are_distinct(names) }
+
   refuse_repeats("for {owner}, the step", names)
   for name in names {
     if not steps.has(name) {
@@ -137,6 +144,10 @@ fn check_step_names(owner: Str, names: [Text], steps: Map<Text, Step>) {
 }
 
 fn check_grades(grades: [GradeEntry], steps: Map<Text, Step>) {
+  claim if succeeds {
+    every grade in grades { are_distinct(grade.requires) }
+  }
+
   refuse_repeats("the grade", grades.map(grade => copy grade.name))
   for grade in grades {
     check_step_names("the grade \"{grade.name}\"", grade.requires, steps)
