@@ -41,8 +41,9 @@
 - A free station takes the earliest tablet on the pallet that's waiting for it.
 - A step starts only if its usual time fits in what's left of the shift. One that's still running at
   the end is interrupted, and gives no result.
-- A station that hasn't answered in twice the step's time, plus 20 ms of real time, has faulted. Its
-  tablet goes back in line, and a later answer is ignored.
+- A station that hasn't answered in twice the step's time, plus 20 ms of real time, is told to stop.
+  That's a fault, and its tablet goes back in line. One that can't be stopped, which no stand-in is,
+  keeps its tablet until it answers, and the answer counts.
 - A station tries a tablet's step three times, and then leaves it to the other stations.
 - A station that faults on three different tablets, with no pass or fail in between, is out of service
   for the rest of the shift.

@@ -27,14 +27,14 @@ fn Watcher.has_passed(self, serial: Str, step: Str) -> Bool {
 }
 
 // `hung` lists the stations that never answer.
-type FakeStations { hung: List<Text> = [], checks_overlap: Bool = true }
+type FakeStations { hung: List<Text> = [], checks_overlap: Bool = true, speed: Speed = 1 }
 
 FakeStations is Stations {
   fn run(self, job: Job) -> Stations.run {
     is_alone = Watch.enter(job)
     expect is_alone or not @checks_overlap
 
-    wake = tasks.sleep(if @hung.has(job.station) { forever } else { job.step.duration })
+    wake = tasks.sleep(if @hung.has(job.station) { forever } else { job.step.duration / @speed })
     is_defect = Tablet.all.any(each => each.serial == job.serial and each.defect == job.step.name)
     is_error = wake is not :woke or sim.should_fail("station")
     Watch.leave(job, not is_error and not is_defect)
@@ -74,13 +74,52 @@ test "a tablet that can't get a test is unfinished, and not marked down"
   expect done.is_stranded(done.units[0]) and done.is_stranded(done.units[1])
 }
 
-test "the end of the shift interrupts a station, which isn't its fault"
-    with Stations = FakeStations { hung: ["charger-1", "charger-2"] } {
+test "the end of the shift interrupts a station, which isn't its fault" {
   sim.set_max_delay(0ms)
+  speed: Speed = each(1, 60)
   began = Clock.monotonic()
-  done = work(Plan { ..example_plan(), shift: 30m }, tablets(1), 1)
-  expect Clock.monotonic() - began == 30m
+  done = with Stations = FakeStations { hung: ["charger-1", "charger-2"], speed } {
+    work(Plan { ..example_plan(), shift: 30m }, tablets(1), speed)
+  }
+
+  expect Clock.monotonic() - began == 30m / speed
   expect done.units[0].runs.map(run => run.outcome) == [Outcome.interrupted]
+}
+
+test "a step that wouldn't end in time isn't paid for or waited for" {
+  sim.set_max_delay(0ms)
+  speed: Speed = each(1, 60)
+  began = Clock.monotonic()
+  done = with Stations = FakeStations { speed } {
+    work(Plan { ..example_plan(), shift: 29m }, tablets(1), speed)
+  }
+
+  // The charge takes 20 minutes, and the wipe would take 10.
+  expect Clock.monotonic() - began == 20m / speed
+  expect done.units[0].runs.map(run => run.step) == ["charge"]
+}
+
+test "a garbled answer is the station's fault" with Stations = FakeStations {} {
+  Stations.run.answer_next(:malformed)
+  done = work(example_plan(), tablets(1), 1)
+  expect done.units[0].runs[0].outcome is :station_error and grades(done) == "A"
+}
+
+// It takes three times too long over each job, and can't be stopped.
+type StubbornStations {}
+
+StubbornStations is Stations {
+  fn run(self, job: Job) -> Stations.run {
+    expect Watch.enter(job)
+    expect tasks.uncanceled(forever, () => tasks.sleep(job.step.duration * 3)) is :woke
+    Watch.leave(job, true)
+    :passed
+  }
+}
+
+test "a station that can't be stopped keeps its tablet until it answers"
+    with Stations = StubbornStations {} {
+  expect grades(work(example_plan(), tablets(2), 1)) == "A A"
 }
 
 test "an empty pallet is done at once" with Stations = FakeStations {} {
