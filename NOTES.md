@@ -14,6 +14,15 @@
   with faults a test can cost more in all than it adds.
 - **May a tablet that couldn't be wiped go to repair or parts?** Yes, since the spec only bars resale.
   The report says `"wiped": false`, and a plan can have any grade but its last resort require the wipe.
+- **Should a station that has recovered get another try?** Today three faults on one tablet's step bar
+  that station from it for the shift, so with no other station for that step the tablet is unfinished,
+  even with hours left. The three tries may also come in a row while another station is idle, so a hung
+  charger can hold a tablet for two hours. Retrying later, or elsewhere first, would finish more tablets.
+- **Which grades are "possible" for an unfinished unit?** Here, each one that no failed step rules out,
+  even if the unit has already earned a better one. Leaving those out would show its worst case.
+- **Will real stations be connected?** The bench takes a station's word for a wipe, and takes its tablet
+  back once it's told to stop. A real one that kept working would need a way to confirm that it stopped.
+  A real shift might also need its results saved as it goes, since a kill or a power cut loses them.
 
 ## Rules that must always hold
 1. No tablet is cleared for resale without a confirmed wipe and a pass on every test that its grade

@@ -34,8 +34,8 @@ tablet fails, and `faults`. A fault makes a station answer with an `error`, or `
 ## The report
 - `graded` has each tablet's grade, outlet and value, whether it was `wiped`, all its `runs`, and the
   steps that were `dropped`: `cannot_change_grade`, `cannot_repay_cost` or `would_not_charge`.
-- `unfinished` has each other tablet's runs, the grades that are still possible, the step that it's
-  waiting for, and why: `station_faults`, `out_of_time` or `stopped`.
+- `unfinished` has each other tablet's runs, the grades that no failure has ruled out, the step that
+  it's waiting for, and why: `station_faults`, `out_of_time` or `stopped`.
 - `stations_out_of_service` names the stations that kept faulting.
 
 ## What's proved
@@ -49,6 +49,8 @@ These hold for a plan and a pallet of any size, in a run that doesn't crash.
 - The report lists each tablet on the bench once, as graded or as unfinished. A row has all of its
   tablet's runs, and is `wiped` just when they show a passed wipe. A graded row has its grade's outlet
   and value. The JSON that's printed is that report.
+- The program doesn't stop catching signals until it has printed the report, or failed to. Which signals
+  it catches is only tested.
 
 **Grades**
 - A tablet that's reported for resale has a passed wipe among its runs, and every graded tablet has a
@@ -89,6 +91,7 @@ These hold for a plan and a pallet of any size, in a run that doesn't crash.
 - That a shift with enough time and no faults grades every tablet.
 - The order of the tests, when a station gives up or goes out of service, time limits and signals.
 - The report's `dropped`, `reason` and `stations_out_of_service`, the summary and the stand-ins.
+- That unread progress doesn't hold up the stations. The compiler keeps their tasks from writing it.
 
 A separate model of the spec judges the reports of generated shifts, with and without faults. They
 have up to six tablets of two models, grades for every outlet that may require any step, and shifts
