@@ -215,6 +215,5 @@ proof fn some_cost_no_more(few: [Step], all: [Step]) {
 
   if few.size > 0 and all.find(few[few.size - 1]) is some(at) {
     some_cost_no_more(few[..few.size - 1], all.without(at))
-    sum_without(all, at, step => step.cents)
   }
 }
