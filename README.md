@@ -34,8 +34,9 @@ tablet fails, and `faults`. A fault makes a station answer with an `error`, or `
 ## The report
 - `graded` has each tablet's grade, outlet and value, whether it was `wiped`, all its `runs`, and the
   steps that were `dropped`: `cannot_change_grade`, `cannot_repay_cost` or `would_not_charge`.
-- `unfinished` has each other tablet's runs, the grades that no failure has ruled out, the step that
-  it's waiting for, and why: `station_faults`, `out_of_time` or `stopped`.
+- `unfinished` has each other tablet's runs, the step that it's waiting for, and why: `station_faults`,
+  `out_of_time` or `stopped`. Its `possible_grades` are those that no failure has ruled out, and that
+  are worth at least as much as the best that it has earned.
 - `stations_out_of_service` names the stations that kept faulting.
 
 ## What's proved

@@ -239,10 +239,15 @@ fn World.check_graded(self, row: Row) {
 fn World.check_unfinished(self, row: Row, calm: Row) {
   expect row.route() + [row.waiting_for else panic("it's waiting")]
     == calm.route().first_items(row.route().size + 1)
+  worst_case = @worth(row.model, row.runs, [])
+  var possible = List<Text>()
   for at, tier in @grades() {
-    expect row.possible_grades.has("{at}") == tier.is_open(row.runs)
+    if tier.is_open(row.runs) and tier.values[Int(row.model)] >= worst_case {
+      possible.push("{at}")
+    }
   }
 
+  expect row.possible_grades == possible
   expect row.possible_grades.has(calm.grade else "")
 }
 

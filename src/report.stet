@@ -64,7 +64,14 @@ spec fn describes_unfinished(row: Unfinished, unit: Unit) -> Bool {
     and row.runs == unit.runs
     and row.wiped == shows_pass(row.runs, grading.wipe)
     and row.possible_grades
-      == unit.rules.grades.filter(grade => grade.is_possible(unit.results)).map(grade => grade.name)
+      == unit.rules.grades.filter(grade => could_end_as(unit, grade)).map(grade => grade.name)
+}
+
+// No failure rules this grade out, and the tablet hasn't earned one that's worth more.
+spec fn could_end_as(unit: Unit, grade: Grade) -> Bool {
+  grade.is_possible(unit.results) and every held in unit.rules.grades {
+    if held.is_earned(unit.results) { held.cents <= grade.cents }
+  }
 }
 
 pub fn of(plan: Plan, done: Bench, was_stopped: Bool) -> Report {
@@ -137,7 +144,9 @@ fn unfinished_row(unit: Unit, waiting_for: Str, reason: Holdup) -> Unfinished {
 
   claim describes_unfinished(result, unit)
 
-  possible = unit.rules.grades.filter(grade => grade.is_possible(unit.results))
+  held = unit.rules.best_earned(unit.results)
+  possible =
+    unit.rules.grades.filter(grade => grade.is_possible(unit.results) and grade.cents >= held.cents)
   Unfinished {
     serial: unit.serial,
     model: unit.model,

@@ -1,0 +1,100 @@
+// The owner's cases, run through the real main on a simulated machine.
+import json
+import server/scenarios { run_command, write_file }
+import ./main
+import ./report { Report }
+import ./unit { Run }
+
+fn with_files(plan: Str, pallet: Str, script: Str, scene: fn()) {
+  scenarios.run(
+    main.main,
+    autostart: false,
+    files: [("plan", plan), ("pallet", pallet), ("script", script)],
+    scene,
+  )
+}
+
+// The outcomes, in which a run that's repeated is written once, with its count.
+fn describe_runs(runs: [Run]) -> Text {
+  streaks = runs
+    .chunks_by(run => "{run.station} {run.step} {run.outcome} {run.cents}c")
+    .map(same => {
+      run = same[0]
+      count = if same.size > 1 { " x{same.size}" } else { "" }
+      "  {run.station} {run.step} {run.outcome} {run.cents}c{count}"
+    })
+
+  streaks.join("\n")
+}
+
+// All that a report says, in fewer lines.
+fn describe(output: Str) -> Text {
+  findings = json.decode_strict<Report>(output) catch _ { panic("the output is a report") }
+  var lines = List<Text>()
+  for row in findings.graded {
+    wiped = if row.wiped { "wiped" } else { "not wiped" }
+    lines.push("{row.serial} {row.model}, {wiped}: {row.grade} {row.outlet} {row.value_cents}c")
+    lines.push(describe_runs(row.runs))
+    for drop in row.dropped { lines.push("  dropped {drop.step} {drop.reason}") }
+  }
+
+  for row in findings.unfinished {
+    wiped = if row.wiped { "wiped" } else { "not wiped" }
+    possible = row.possible_grades.join(" ")
+    lines.push(
+      "{row.serial} {row.model}, {wiped}: {row.waiting_for} {row.reason}, may be {possible}"
+    )
+    lines.push(describe_runs(row.runs))
+  }
+
+  for name in findings.stations_out_of_service { lines.push("{name} is out of service") }
+  lines.join("\n")
+}
+
+fn expect_report(speed: Int, exit_code: Int, expected: Str) {
+  ended = run_command("plan pallet script --speed {speed} --quiet")
+  expect describe(ended.stdout) == expected
+  expect ended.exit_code == exit_code and ended.stderr == ""
+}
+
+const slow_camera_plan = `
+  {
+    "shift_seconds": 28800,
+    "charge": {"cents": 5, "seconds": 20},
+    "wipe": {"cents": 150, "seconds": 20},
+    "tests": [
+      {"name": "board", "cents": 250, "seconds": 30},
+      {"name": "camera", "cents": 300, "seconds": 30000}
+    ],
+    "grades": [
+      {"name": "A", "outlet": "resale", "requires": ["board", "camera"]},
+      {"name": "B", "outlet": "resale", "requires": ["board"]},
+      {"name": "fixable", "outlet": "repair", "requires": ["wipe"]},
+      {"name": "salvage", "outlet": "parts", "requires": []}
+    ],
+    "values": {
+      "pro": {"A": 32000, "B": 24000, "fixable": 11000, "salvage": 3500},
+      "kids": {"A": 3000, "B": 600, "fixable": 600, "salvage": 400}
+    },
+    "stations": [
+      {"name": "charger", "steps": ["charge"]},
+      {"name": "wiper", "steps": ["wipe"]},
+      {"name": "rig", "steps": ["board", "camera"]}
+    ]
+  }
+  `
+
+test "the possible grades are worth at least what's been earned" with scenarios {
+  with_files(slow_camera_plan, "serial,model\nT1,pro\nT2,kids\n", "\{}", () => {
+    expect_report(speed: 1000, exit_code: 1, """
+      T1 pro, wiped: camera out_of_time, may be A B
+        charger charge passed 5c
+        wiper wipe passed 150c
+        rig board passed 250c
+      T2 kids, wiped: camera out_of_time, may be A B fixable
+        charger charge passed 5c
+        wiper wipe passed 150c
+        rig board passed 250c
+      """)
+  })
+}
