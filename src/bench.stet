@@ -31,11 +31,21 @@ type Line = SortedMap<Size, ()>
 
 fn Post.is_in_service(self) -> Bool { @faulted_units.size < faulted_units_limit }
 
-fn Post.accepts(self, unit: Unit) -> Bool {
+// Whether this station is in service, runs the tablet's next step, and has faulted on it fewer
+// times.
+fn Post.has_fewer_faults(self, unit: Unit, faults: Int) -> Bool {
+  step = unit.next_step() else return false
+  @is_in_service() and @station.steps.has(step.name) and unit.faults_at(@station.name) < faults
+}
+
+// `posts` is all of the stations, since a step goes first to those that have faulted on it least.
+fn Post.accepts(self, unit: Unit, posts: [Post]) -> Bool {
   // Only faults make a station turn a tablet away.
   claim if @faulted_units.is_empty() and not unit.runs.any(run => run.outcome.is_fault()) { result }
 
-  @is_in_service() and unit.faults_at(@station.name) < tries_per_station
+  faults = unit.faults_at(@station.name)
+  if not @is_in_service() or faults >= tries_per_station { return false }
+  faults == 0 or not posts.any(other => other.has_fewer_faults(unit, faults))
 }
 
 pub type Bench {
@@ -92,7 +102,7 @@ spec fn is_in_line(lines: Map<Text, Line>, step: Str, at: Size) -> Bool {
 spec fn Bench.could_start(self, post: Post, at: Size, time_left: Duration) -> Bool {
   at < @units.size
     and not is_held(@posts, at)
-    and post.accepts(@units[at])
+    and post.accepts(@units[at], @posts)
     and any step in post.steps {
       waits_for(@units[at], step.name) and step.duration <= time_left
     }
@@ -155,31 +165,33 @@ fn Bench.first_in_line(self, post: Post, step: Str) -> Size? {
     at < @units.size
       and waits_for(@units[at], step)
       and not is_held(@posts, at)
-      and post.accepts(@units[at])
+      and post.accepts(@units[at], @posts)
   }
 
   claim every at, unit in @units {
-    if waits_for(unit, step) and not is_held(@posts, at) and post.accepts(unit) {
+    if waits_for(unit, step) and not is_held(@posts, at) and post.accepts(unit, @posts) {
       result is some(first) and first <= at
     }
   }
 
-  post.first_accepted(@lines[step], @units)
+  post.first_accepted(@lines[step], @units, @posts)
 }
 
-fn Post.first_accepted(self, line: Line, units: [Unit]) -> Size? {
+fn Post.first_accepted(self, line: Line, units: [Unit], posts: [Post]) -> Size? {
   proved require line.is_valid() and every entry in line.entries() { entry.key < units.size }
 
   claim if result is some(at) {
-    at < units.size and @accepts(units[at]) and any entry in line.entries() { entry.key == at }
+    at < units.size
+      and @accepts(units[at], posts)
+      and any entry in line.entries() { entry.key == at }
   }
 
   claim every entry in line.entries() {
-    if @accepts(units[entry.key]) { result is some(first) and first <= entry.key }
+    if @accepts(units[entry.key], posts) { result is some(first) and first <= entry.key }
   }
 
   for entry in line.iter() {
-    if @accepts(units[entry.key]) { return entry.key }
+    if @accepts(units[entry.key], posts) { return entry.key }
   }
 
   none
@@ -268,8 +280,7 @@ pub fn Bench.is_done(self, time_left: Duration) -> Bool {
 
 // Whether faults have left no station that would run this tablet's next step.
 pub fn Bench.is_stranded(self, unit: Unit) -> Bool {
-  step = unit.next_step() else return false
-  not @posts.any(post => post.station.steps.has(step.name) and post.accepts(unit))
+  unit.next is :run(_) and not @posts.any(post => post.has_fewer_faults(unit, tries_per_station))
 }
 
 pub fn Bench.out_of_service(self) -> List<Text> {

@@ -43,28 +43,51 @@ test "a step starts only if it can end within the shift" {
   expect not bench.is_done(0s)
 }
 
-test "after three faults, a tablet is left to the other stations" {
+test "a step that has faulted waits for another station, even a busy one" {
+  var bench = Bench.new(example_plan(), tablets(3))
+  expect bench.begin(charger) == "T1 charge" and bench.begin(other_charger) == "T2 charge"
+  _ = bench.finish(charger, each(Outcome.station_error, :no_answer))
+  expect bench.work(charger, [:passed, :passed]) == "T3"
+
+  _ = bench.finish(other_charger, :passed)
+  expect bench.begin(other_charger) == "T1 charge"
+}
+
+test "two stations take turns at a step, until each has faulted three times" {
   var bench = Bench.new(example_plan(), tablets(1))
   faults = List.filled(4, each(Outcome.station_error, :no_answer))
-  expect bench.work(charger, faults) == "T1 T1 T1"
+  expect bench.work(charger, faults) == "T1"
+  expect bench.work(other_charger, faults) == "T1 T1"
+  expect bench.work(charger, faults) == "T1 T1"
   expect not bench.is_stranded(bench.units[0]) and not bench.is_done(8h)
 
-  expect bench.work(other_charger, faults) == "T1 T1 T1"
+  expect bench.work(other_charger, faults) == "T1"
   expect bench.is_stranded(bench.units[0]) and bench.is_done(8h)
   expect bench.out_of_service().is_empty()
 }
 
 test "a station that faults on three tablets in a row is taken out of service" {
   var bench = Bench.new(example_plan(), tablets(4))
-  expect bench.work(charger, List.filled(9, Outcome.no_answer)) == "T1 T1 T1 T2 T2 T2 T3"
+  expect bench.work(charger, List.filled(9, Outcome.no_answer)) == "T1 T2 T3"
   expect bench.out_of_service() == ["charger-1"]
   expect bench.work(other_charger, List.filled(9, Outcome.passed)) == "T1 T2 T3 T4"
 }
 
-test "any verdict shows that a station still works" {
+test "a step doesn't wait for a station that's out of service" {
   var bench = Bench.new(example_plan(), tablets(4))
+  faults = List.filled(9, Outcome.no_answer)
+  expect bench.work(charger, faults) == "T1 T2 T3"
+  expect bench.work(other_charger, faults) == "T1 T1 T1 T2 T2 T2 T3"
+}
+
+test "any verdict shows that a station still works" {
+  var bench = Bench.new(example_plan(), tablets(8))
   verdict = each(Outcome.passed, :failed)
-  for _ in 0..4 { _ = bench.work(charger, [:station_error, verdict]) }
+  for _ in 0..4 {
+    _ = bench.work(charger, [:station_error, verdict])
+    expect bench.work(other_charger, [verdict]) != ""
+  }
+
   expect bench.out_of_service().is_empty()
   expect bench.units.all(unit => unit.results.has("charge"))
 }

@@ -57,6 +57,44 @@ fn expect_report(speed: Int, exit_code: Int, expected: Str) {
   expect ended.exit_code == exit_code and ended.stderr == ""
 }
 
+const twin_rigs_plan = `
+  {
+    "shift_seconds": 28800,
+    "charge": {"cents": 5, "seconds": 1200},
+    "wipe": {"cents": 150, "seconds": 20},
+    "tests": [{"name": "board", "cents": 250, "seconds": 30}],
+    "grades": [
+      {"name": "B", "outlet": "resale", "requires": ["board"]},
+      {"name": "salvage", "outlet": "parts", "requires": []}
+    ],
+    "values": {"pro": {"B": 24000, "salvage": 3500}},
+    "stations": [
+      {"name": "wiper", "steps": ["wipe"]},
+      {"name": "rig-1", "steps": ["board"]},
+      {"name": "rig-2", "steps": ["charge", "board"]}
+    ]
+  }
+  `
+
+test "a hung station leaves its tablet for its busy twin" with scenarios {
+  script = `
+    {"faults": [{"station": "rig-1", "kind": "hang", "first_job": 1}], "defects": {"T2": ["charge"]}}
+    `
+  with_files(twin_rigs_plan, "serial,model\nT1,pro\nT2,pro\n", script, () => {
+    expect_report(speed: 1000, exit_code: 0, """
+      T1 pro, wiped: B resale 24000c
+        rig-2 charge passed 5c
+        wiper wipe passed 150c
+        rig-1 board no_answer 250c
+        rig-2 board passed 250c
+      T2 pro, not wiped: salvage parts 3500c
+        rig-2 charge failed 5c
+        dropped wipe would_not_charge
+        dropped board would_not_charge
+      """)
+  })
+}
+
 const slow_camera_plan = `
   {
     "shift_seconds": 28800,

@@ -64,7 +64,7 @@ test "the stations work at the same time" with Stations = FakeStations {} {
 test "a hung station's work goes to its twin" with Stations = FakeStations { hung: ["wiper-1"] } {
   done = work(example_plan(), tablets(4), 1)
   expect grades(done) == "A B fixable salvage"
-  expect done.units[0].runs.count(run => run.outcome is :no_answer) == 3
+  expect done.units[0].runs.count(run => run.outcome is :no_answer) == 1
 }
 
 test "a tablet that can't get a test is unfinished, and not marked down"
