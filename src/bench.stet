@@ -1,12 +1,19 @@
 // Which tablet is in which station, and which goes next. Stations and tablets are numbered by their
-// positions in the plan and the pallet.
+// positions in the plan and the pallet. A time is given as what's left of the shift, so a later one
+// is smaller.
 import sorted { SortedMap }
 import ./grading { Step }
 import ./plan { Plan, Station }
 import ./unit { Outcome, Unit, are_same_tablets, has_one_more_run }
 
+// How long a station leaves a step alone, from the end of a fault.
+const rest = 10m
+
+// A station's first tries at a tablet's step may come in a row. Each later one follows a rest.
+const quick_tries = 3
+
 // A station gives up on a tablet's step after this many faults, and leaves it to the others.
-const tries_per_station = 3
+const tries_per_station = 6
 
 // A station is taken out of service once it has faulted on this many tablets with no verdict in
 // between. It counts tablets and not faults, so that one awkward tablet can't close a station.
@@ -24,6 +31,8 @@ type Post {
   holds: Size? = none,
   jobs_started: Int = 0,
   faulted_units: Set<Size> = Set(),
+  // When it may try each tablet again, for those on which it has had its quick tries.
+  retries_due: Map<Size, Duration> = Map(),
 }
 
 // The tablets that are waiting for one step. A SortedSet would do, but it has no claims.
@@ -38,14 +47,33 @@ fn Post.has_fewer_faults(self, unit: Unit, faults: Int) -> Bool {
   @is_in_service() and @station.steps.has(step.name) and unit.faults_at(@station.name) < faults
 }
 
+// Whether the rules on faults let this station begin the next step of `units[at]` at this time.
 // `posts` is all of the stations, since a step goes first to those that have faulted on it least.
-fn Post.accepts(self, unit: Unit, posts: [Post]) -> Bool {
-  // Only faults make a station turn a tablet away.
-  claim if @faulted_units.is_empty() and not unit.runs.any(run => run.outcome.is_fault()) { result }
+fn Post.accepts(self, at: Size, units: [Unit], posts: [Post], time_left: Duration) -> Bool {
+  require at < units.size
 
+  // Only faults make a station turn a tablet away.
+  claim if @faulted_units.is_empty() and not units[at].runs.any(run => run.outcome.is_fault()) {
+    result
+  }
+
+  unit = units[at]
   faults = unit.faults_at(@station.name)
   if not @is_in_service() or faults >= tries_per_station { return false }
+  if faults >= quick_tries and @retries_due.get(at) is some(due) and time_left > due {
+    return false
+  }
+
   faults == 0 or not posts.any(other => other.has_fewer_faults(unit, faults))
+}
+
+// Counts a run that has just ended for or against this station. `unit` already has that run.
+fn Post.note(edit self, at: Size, unit: Unit, outcome: Outcome, time_left: Duration) {
+  if outcome is :passed | :failed { @faulted_units.clear() }
+  if not outcome.is_fault() { return }
+
+  @faulted_units.add(at)
+  if unit.faults_at(@station.name) >= quick_tries { @retries_due[at] = time_left - rest }
 }
 
 pub type Bench {
@@ -102,7 +130,7 @@ spec fn is_in_line(lines: Map<Text, Line>, step: Str, at: Size) -> Bool {
 spec fn Bench.could_start(self, post: Post, at: Size, time_left: Duration) -> Bool {
   at < @units.size
     and not is_held(@posts, at)
-    and post.accepts(@units[at], @posts)
+    and post.accepts(at, @units, @posts, time_left)
     and any step in post.steps {
       waits_for(@units[at], step.name) and step.duration <= time_left
     }
@@ -151,47 +179,55 @@ fn Bench.next_for(self, post: Post, time_left: Duration) -> Size? {
     if @could_start(post, at, time_left) { result is some(first) and first <= at }
   }
 
-  if not post.is_in_service() { return none }
   heads = post.steps.filter_map(step => {
     if step.duration > time_left { return none }
-    @first_in_line(post, step.name)
+    @first_in_line(post, step.name, time_left)
   })
 
   heads.min()
 }
 
-fn Bench.first_in_line(self, post: Post, step: Str) -> Size? {
+fn Bench.first_in_line(self, post: Post, step: Str, time_left: Duration) -> Size? {
   claim if result is some(at) {
     at < @units.size
       and waits_for(@units[at], step)
       and not is_held(@posts, at)
-      and post.accepts(@units[at], @posts)
+      and post.accepts(at, @units, @posts, time_left)
   }
 
   claim every at, unit in @units {
-    if waits_for(unit, step) and not is_held(@posts, at) and post.accepts(unit, @posts) {
+    if waits_for(unit, step)
+        and not is_held(@posts, at)
+        and post.accepts(at, @units, @posts, time_left) {
       result is some(first) and first <= at
     }
   }
 
-  post.first_accepted(@lines[step], @units, @posts)
+  if not post.is_in_service() { return none }
+  post.first_accepted(@lines[step], @units, @posts, time_left)
 }
 
-fn Post.first_accepted(self, line: Line, units: [Unit], posts: [Post]) -> Size? {
+fn Post.first_accepted(
+  self,
+  line: Line,
+  units: [Unit],
+  posts: [Post],
+  time_left: Duration,
+) -> Size? {
   proved require line.is_valid() and every entry in line.entries() { entry.key < units.size }
 
   claim if result is some(at) {
     at < units.size
-      and @accepts(units[at], posts)
+      and @accepts(at, units, posts, time_left)
       and any entry in line.entries() { entry.key == at }
   }
 
   claim every entry in line.entries() {
-    if @accepts(units[entry.key], posts) { result is some(first) and first <= entry.key }
+    if @accepts(entry.key, units, posts, time_left) { result is some(first) and first <= entry.key }
   }
 
   for entry in line.iter() {
-    if @accepts(units[entry.key], posts) { return entry.key }
+    if @accepts(entry.key, units, posts, time_left) { return entry.key }
   }
 
   none
@@ -239,7 +275,7 @@ pub fn Bench.start(edit self, station: Size, time_left: Duration) -> Job? {
 }
 
 // Takes the tablet out of a station, and puts it in the line for whatever it needs next.
-pub fn Bench.finish(edit self, station: Size, outcome: Outcome) -> Aftermath {
+pub fn Bench.finish(edit self, station: Size, outcome: Outcome, time_left: Duration) -> Aftermath {
   // The tablet in this station gains one run, with this very outcome. No other tablet is touched.
   claim every at, unit in @units {
     if (old @posts)[station].holds == at {
@@ -260,27 +296,44 @@ pub fn Bench.finish(edit self, station: Size, outcome: Outcome) -> Aftermath {
 
   edit post = @posts[station]
   at = post.holds.take() else panic("only a station with a job finishes one")
-  if outcome.is_fault() { post.faulted_units.add(at) }
-  if unit.verdict_of(outcome) is not none { post.faulted_units.clear() }
-
   @units[at].record(post.station.name, outcome)
+  post.note(at, @units[at], outcome, time_left)
+
   join_line(edit @lines, at, @units[at])
   grade: Text? = if @units[at].next is :award(awarded) { awarded.name } else { none }
   Aftermath { grade, is_in_service: post.is_in_service() }
 }
 
-// Whether nothing is running, and nothing more can start.
-pub fn Bench.is_done(self, time_left: Duration) -> Bool {
-  claim result == every post in @posts {
-    post.holds is none and every at in 0..@units.size { not @could_start(post, at, time_left) }
-  }
+// When the next of this station's rests ends, and so when it should ask for work again.
+pub fn Bench.next_rest_end(self, station: Size, time_left: Duration) -> Duration? {
+  require station < @posts.size
 
-  @posts.all(post => post.holds is none) and @posts.all(post => @next_for(post, time_left) is none)
+  ends = @posts[station].retries_due.values()
+  ends.filter(due => due < time_left).max()
 }
 
-// Whether faults have left no station that would run this tablet's next step.
+// Whether nothing is running, and nothing more can start, now or after any wait.
+pub fn Bench.is_done(self, time_left: Duration) -> Bool {
+  claim result == every post in @posts {
+    post.holds is none and every at in 0..@units.size {
+      every later: Duration { later > time_left or not @could_start(post, at, later) }
+    }
+  }
+
+  @posts.all(post => post.holds is none)
+    and not @posts.any(post => @has_work_ahead(post, time_left))
+}
+
+// Waiting only ends rests, so it's enough to look at the last moment at which each step fits.
+fn Bench.has_work_ahead(self, post: Post, time_left: Duration) -> Bool {
+  post.steps.any(step => {
+    step.duration <= time_left and @first_in_line(post, step.name, step.duration) is not none
+  })
+}
+
+// Whether each station for this tablet's next step is out of service, or has had its quick tries.
 pub fn Bench.is_stranded(self, unit: Unit) -> Bool {
-  unit.next is :run(_) and not @posts.any(post => post.has_fewer_faults(unit, tries_per_station))
+  unit.next is :run(_) and not @posts.any(post => post.has_fewer_faults(unit, quick_tries))
 }
 
 pub fn Bench.out_of_service(self) -> List<Text> {

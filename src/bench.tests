@@ -5,6 +5,7 @@ const charger = 0
 const other_charger = 1
 const wiper = 2
 const rig = 4
+const other_rig = 5
 
 fn Bench.begin(edit self, station: Size, time_left: Duration = 8h) -> Text {
   job = @start(station, time_left) else return "idle"
@@ -12,12 +13,12 @@ fn Bench.begin(edit self, station: Size, time_left: Duration = 8h) -> Text {
 }
 
 // Runs a station's next jobs with these outcomes, and lists their tablets.
-fn Bench.work(edit self, station: Size, outcomes: [Outcome]) -> Text {
+fn Bench.work(edit self, station: Size, outcomes: [Outcome], time_left: Duration = 8h) -> Text {
   var serials = List<Text>()
   for outcome in outcomes {
-    job = @start(station, 8h) else break
+    job = @start(station, time_left) else break
     serials.push(job.serial)
-    _ = @finish(station, outcome)
+    _ = @finish(station, outcome, time_left)
   }
 
   serials.join(" ")
@@ -28,8 +29,8 @@ test "stations share the tablets, and take the earliest that's waiting" {
   expect bench.begin(wiper) == "idle"
   expect bench.begin(charger) == "T1 charge" and bench.begin(other_charger) == "T2 charge"
 
-  _ = bench.finish(other_charger, :passed)
-  _ = bench.finish(charger, :passed)
+  _ = bench.finish(other_charger, :passed, 8h)
+  _ = bench.finish(charger, :passed, 8h)
   expect bench.work(wiper, [:passed, :passed, :passed]) == "T1 T2"
 
   // T1's later tests go ahead of T2's first.
@@ -46,14 +47,14 @@ test "a step starts only if it can end within the shift" {
 test "a step that has faulted waits for another station, even a busy one" {
   var bench = Bench.new(example_plan(), tablets(3))
   expect bench.begin(charger) == "T1 charge" and bench.begin(other_charger) == "T2 charge"
-  _ = bench.finish(charger, each(Outcome.station_error, :no_answer))
+  _ = bench.finish(charger, each(Outcome.station_error, :no_answer), 8h)
   expect bench.work(charger, [:passed, :passed]) == "T3"
 
-  _ = bench.finish(other_charger, :passed)
+  _ = bench.finish(other_charger, :passed, 8h)
   expect bench.begin(other_charger) == "T1 charge"
 }
 
-test "two stations take turns at a step, until each has faulted three times" {
+test "two stations take turns at a step, until each has faulted six times" {
   var bench = Bench.new(example_plan(), tablets(1))
   faults = List.filled(4, each(Outcome.station_error, :no_answer))
   expect bench.work(charger, faults) == "T1"
@@ -62,8 +63,41 @@ test "two stations take turns at a step, until each has faulted three times" {
   expect not bench.is_stranded(bench.units[0]) and not bench.is_done(8h)
 
   expect bench.work(other_charger, faults) == "T1"
-  expect bench.is_stranded(bench.units[0]) and bench.is_done(8h)
+  expect bench.is_stranded(bench.units[0]) and not bench.is_done(8h)
+
+  for time_left in [8h - 10m, 8h - 20m, 8h - 30m] {
+    expect bench.work(charger, faults, time_left) == "T1"
+    expect bench.work(other_charger, faults, time_left) == "T1"
+  }
+
+  expect bench.is_stranded(bench.units[0]) and bench.is_done(8h - 30m)
   expect bench.out_of_service().is_empty()
+}
+
+// Only this rig tests the board, which T1 and T2 both wait for.
+fn bench_at_the_board() -> Bench {
+  var bench = Bench.new(example_plan(), tablets(2))
+  for station in [charger, wiper, other_rig] {
+    expect bench.work(station, [:passed, :passed]) == "T1 T2"
+  }
+
+  expect bench.units.all(unit => unit.next_step()?.name == "board")
+  bench
+}
+
+test "after three faults, a station leaves a step alone for ten minutes, and takes others" {
+  var bench = bench_at_the_board()
+  expect bench.work(rig, [:no_answer, :no_answer, :no_answer, :failed]) == "T1 T1 T1 T2"
+  expect bench.next_rest_end(rig, 8h) == 8h - 10m
+  expect bench.begin(rig, 8h - 10m + 1us) == "idle"
+  expect bench.begin(rig, 8h - 10m) == "T1 board"
+}
+
+test "a rest is worth waiting for only if the step would then fit" {
+  var bench = bench_at_the_board()
+  (time_left, is_done) = each((14m, false), (14m - 1us, true))
+  _ = bench.work(rig, [:no_answer, :no_answer, :no_answer, :failed], time_left)
+  expect bench.is_done(time_left) == is_done
 }
 
 test "a station that faults on three tablets in a row is taken out of service" {

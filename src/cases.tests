@@ -57,6 +57,71 @@ fn expect_report(speed: Int, exit_code: Int, expected: Str) {
   expect ended.exit_code == exit_code and ended.stderr == ""
 }
 
+const one_rig_plan = `
+  {
+    "shift_seconds": 28800,
+    "charge": {"cents": 5, "seconds": 20},
+    "wipe": {"cents": 150, "seconds": 20},
+    "tests": [{"name": "board", "cents": 250, "seconds": 30}],
+    "grades": [
+      {"name": "B", "outlet": "resale", "requires": ["board"]},
+      {"name": "salvage", "outlet": "parts", "requires": []}
+    ],
+    "values": {"pro": {"B": 24000, "salvage": 3500}},
+    "stations": [
+      {"name": "charger", "steps": ["charge"]},
+      {"name": "wiper", "steps": ["wipe"]},
+      {"name": "rig", "steps": ["board"]}
+    ]
+  }
+  `
+
+const one_tablet = "serial,model\nT1,pro\n"
+const dead_rig = `{"faults": [{"station": "rig", "kind": "error", "first_job": 1}]}`
+
+fn rig_errors(count: Int) -> Text {
+  dead_rig.replace(`"first_job": 1`, `"first_job": 1, "last_job": ` + "{count}")
+}
+
+test "a station that has recovered finishes its tablet" with scenarios {
+  with_files(one_rig_plan, one_tablet, rig_errors(3), () => {
+    expect_report(speed: 1000, exit_code: 0, """
+      T1 pro, wiped: B resale 24000c
+        charger charge passed 5c
+        wiper wipe passed 150c
+        rig board station_error 250c x3
+        rig board passed 250c
+      """)
+  })
+}
+
+test "a dead station tries a step six times" with scenarios {
+  with_files(one_rig_plan, one_tablet, dead_rig, () => {
+    expect_report(speed: 1000, exit_code: 1, """
+      T1 pro, wiped: board station_faults, may be B salvage
+        charger charge passed 5c
+        wiper wipe passed 150c
+        rig board station_error 250c x6
+      """)
+  })
+}
+
+const three_errors = """
+  T1 pro, wiped: board station_faults, may be B salvage
+    charger charge passed 5c
+    wiper wipe passed 150c
+    rig board station_error 250c x3
+  """
+
+test "a rest that would outlast the shift isn't waited for" with scenarios {
+  plan = one_rig_plan.replace("28800", "500").replace(": 20}", ": 1}").replace(": 30}", ": 1}")
+  with_files(plan, one_tablet, rig_errors(3), () => {
+    began = Clock.monotonic()
+    expect_report(speed: 10, exit_code: 1, three_errors)
+    expect Clock.monotonic() - began < 1s
+  })
+}
+
 const twin_rigs_plan = `
   {
     "shift_seconds": 28800,

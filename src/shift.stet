@@ -18,7 +18,12 @@ type ShiftClock { began: MonotonicTime, length: Duration, speed: Speed }
 fn ShiftClock.elapsed(self) -> Duration { (Clock.monotonic() - @began) * @speed }
 fn ShiftClock.time_left(self) -> Duration { @length - @elapsed() }
 
-shared port Floor = Bench { start, finish, is_done, snapshot }
+// Rounds up, so that a wait this long is never too short.
+fn ShiftClock.real_time(self, shift_time: Duration) -> Duration {
+  shift_time.micros().ceil_div(@speed) * 1us
+}
+
+shared port Floor = Bench { start, finish, next_rest_end, is_done, snapshot }
 
 // Wakes the idle stations when there may be work for them, or none left for anyone.
 const changed = tasks.Notify.new()
@@ -26,7 +31,7 @@ const changed = tasks.Notify.new()
 // Returns the bench as it's left when the work runs out, the shift ends or the task is canceled.
 // It may use no stream or file, since a stalled one would stop every station but not the clock.
 pub fn work(plan: Plan, units: [Unit], speed: Speed, shows_progress: Bool = false) -> Bench
-    uses Stations, Clock, tasks, progress.Backlog {
+    uses Stations, Clock, Timer, tasks, progress.Backlog {
   // There's one bench, which begins with all of these tablets and is returned as it was last seen.
   claim Bench.new.calls.size == 1
   claim before Bench.new(used, given) { identical(used, plan) and identical(given, units) }
@@ -47,8 +52,6 @@ pub fn work(plan: Plan, units: [Unit], speed: Speed, shows_progress: Bool = fals
   }
 }
 
-type Turn = work(Job) | go_home
-
 fn operate(station: Size, clock: ShiftClock, shows_progress: Bool) {
   // A station runs only the job that the bench has just given it.
   claim before attempt(job, _) {
@@ -56,7 +59,7 @@ fn operate(station: Size, clock: ShiftClock, shows_progress: Bool) {
   }
 
   // The bench is told how that job really ended, once, before the station asks for another.
-  claim before Floor.finish(told, outcome) {
+  claim before Floor.finish(told, outcome, _) {
     told == station
       and last attempt returned ended
       and ended == outcome
@@ -69,9 +72,9 @@ fn operate(station: Size, clock: ShiftClock, shows_progress: Bool) {
 
   claim attempt.calls.size == Floor.finish.calls.size
 
-  while changed.wait_for_item(() => next_turn(station, clock)) is :ok(:work(job)) {
+  while wait_for_job(station, clock) is some(job) {
     outcome = attempt(job, clock.speed)
-    aftermath = Floor.finish(station, outcome)
+    aftermath = Floor.finish(station, outcome, clock.time_left())
     changed.wake_all()
     if shows_progress { progress.show_job(clock.elapsed(), job, outcome, aftermath) }
   }
@@ -80,11 +83,22 @@ fn operate(station: Size, clock: ShiftClock, shows_progress: Bool) {
   changed.wake_all()
 }
 
-// Returns none if the station should wait.
-fn next_turn(station: Size, clock: ShiftClock) -> Turn? {
-  time_left = clock.time_left()
-  if Floor.start(station, time_left) is some(job) { return :work(job) }
-  if Floor.is_done(time_left) { :go_home } else { none }
+// Returns none once there's no work left for any station, or the shift has been ended.
+fn wait_for_job(station: Size, clock: ShiftClock) -> Job? {
+  while not tasks.is_canceled() {
+    time_left = clock.time_left()
+    if Floor.start(station, time_left) is some(job) { return job }
+    if Floor.is_done(time_left) { break }
+
+    match Floor.next_rest_end(station, time_left) {
+      // A wait's own timeout may run a millisecond over, which is seconds of a sped-up shift.
+      some(due) =>
+        _ = tasks.cancel_on_wake(changed, () => Timer.sleep(clock.real_time(time_left - due)))
+      none => _ = changed.wait()
+    }
+  }
+
+  none
 }
 
 // At a high speed, a step is shorter than the machine's timers can measure.

@@ -99,6 +99,19 @@ test "a step that wouldn't end in time isn't paid for or waited for" {
   expect done.units[0].runs.map(run => run.step) == ["charge"]
 }
 
+test "a rest is ten minutes of the shift, from the end of the fault" {
+  sim.set_max_delay(0ms)
+  speed: Speed = each(1, 60)
+  began = Clock.monotonic()
+  done = with Stations = FakeStations { hung: ["rig-1"], speed } {
+    work(Plan { ..example_plan(), stations: example_plan().stations[1..5] }, tablets(1), speed)
+  }
+
+  // After the charge and the wipe, the only rig hangs six times on a test of two minutes.
+  expect done.units[0].runs.count(run => run.outcome is :no_answer) == 6
+  expect Clock.monotonic() - began == (30m + 6 * 4m + 3 * 10m) / speed + 6 * timer_slack
+}
+
 test "a garbled answer is the station's fault" with Stations = FakeStations {} {
   Stations.run.answer_next(:malformed)
   done = work(example_plan(), tablets(1), 1)
