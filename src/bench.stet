@@ -6,7 +6,7 @@ import ./grading { Step }
 import ./plan { Plan, Station }
 import ./unit { Outcome, Unit, are_same_tablets, has_one_more_run }
 
-// How long a station leaves a step alone, from the end of a fault.
+// How long a station waits, from the end of a fault, before a later try at a step or a trial job.
 const rest = 10m
 
 // A station's first tries at a tablet's step may come in a row. Each later one follows a rest.
@@ -19,11 +19,15 @@ const tries_per_station = 6
 // between. It counts tablets and not faults, so that one awkward tablet can't close a station.
 const faulted_units_limit = 3
 
+// A station stays out of service for good once this many trials in a row have faulted.
+const faulted_trials_limit = 12
+
 // `number` counts the station's jobs, from 1.
 pub data Job { station: Text, number: Int, serial: Text, step: Step }
 
-// What came of a job: the tablet's grade if it now has one, and whether the station is still open.
-pub data Aftermath { grade: Text?, is_in_service: Bool }
+// What came of a job: the tablet's grade if it now has one, and whether the station was in service
+// before the job and after it.
+pub data Aftermath { grade: Text?, was_in_service: Bool, is_in_service: Bool }
 
 type Post {
   station: Station,
@@ -31,6 +35,9 @@ type Post {
   holds: Size? = none,
   jobs_started: Int = 0,
   faulted_units: Set<Size> = Set(),
+  faulted_trials: Int = 0,
+  // When it may take a trial job, if it's out of service and has one left.
+  trial_due: Duration? = none,
   // When it may try each tablet again, for those on which it has had its quick tries.
   retries_due: Map<Size, Duration> = Map(),
 }
@@ -39,6 +46,10 @@ type Post {
 type Line = SortedMap<Size, ()>
 
 fn Post.is_in_service(self) -> Bool { @faulted_units.size < faulted_units_limit }
+
+fn Post.may_work(self, time_left: Duration) -> Bool {
+  @is_in_service() or (@trial_due is some(due) and time_left <= due)
+}
 
 // Whether this station is in service, runs the tablet's next step, and has faulted on it fewer
 // times.
@@ -59,7 +70,7 @@ fn Post.accepts(self, at: Size, units: [Unit], posts: [Post], time_left: Duratio
 
   unit = units[at]
   faults = unit.faults_at(@station.name)
-  if not @is_in_service() or faults >= tries_per_station { return false }
+  if not @may_work(time_left) or faults >= tries_per_station { return false }
   if faults >= quick_tries and @retries_due.get(at) is some(due) and time_left > due {
     return false
   }
@@ -69,10 +80,17 @@ fn Post.accepts(self, at: Size, units: [Unit], posts: [Post], time_left: Duratio
 
 // Counts a run that has just ended for or against this station. `unit` already has that run.
 fn Post.note(edit self, at: Size, unit: Unit, outcome: Outcome, time_left: Duration) {
-  if outcome is :passed | :failed { @faulted_units.clear() }
-  if not outcome.is_fault() { return }
+  if outcome is :passed | :failed {
+    @faulted_units.clear()
+    @faulted_trials = 0
+    @trial_due = none
+  }
 
-  @faulted_units.add(at)
+  if not outcome.is_fault() { return }
+  if @is_in_service() { @faulted_units.add(at) } else { @faulted_trials += 1 }
+
+  has_trial = not @is_in_service() and @faulted_trials < faulted_trials_limit
+  @trial_due = if has_trial { time_left - rest } else { none }
   if unit.faults_at(@station.name) >= quick_tries { @retries_due[at] = time_left - rest }
 }
 
@@ -203,7 +221,7 @@ fn Bench.first_in_line(self, post: Post, step: Str, time_left: Duration) -> Size
     }
   }
 
-  if not post.is_in_service() { return none }
+  if not post.may_work(time_left) { return none }
   post.first_accepted(@lines[step], @units, @posts, time_left)
 }
 
@@ -296,19 +314,21 @@ pub fn Bench.finish(edit self, station: Size, outcome: Outcome, time_left: Durat
 
   edit post = @posts[station]
   at = post.holds.take() else panic("only a station with a job finishes one")
+  was_in_service = post.is_in_service()
   @units[at].record(post.station.name, outcome)
   post.note(at, @units[at], outcome, time_left)
 
   join_line(edit @lines, at, @units[at])
   grade: Text? = if @units[at].next is :award(awarded) { awarded.name } else { none }
-  Aftermath { grade, is_in_service: post.is_in_service() }
+  Aftermath { grade, was_in_service, is_in_service: post.is_in_service() }
 }
 
 // When the next of this station's rests ends, and so when it should ask for work again.
 pub fn Bench.next_rest_end(self, station: Size, time_left: Duration) -> Duration? {
   require station < @posts.size
 
-  ends = @posts[station].retries_due.values()
+  var ends = @posts[station].retries_due.values()
+  if @posts[station].trial_due is some(due) { ends.push(due) }
   ends.filter(due => due < time_left).max()
 }
 

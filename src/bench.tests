@@ -125,3 +125,49 @@ test "any verdict shows that a station still works" {
   expect bench.out_of_service().is_empty()
   expect bench.units.all(unit => unit.results.has("charge"))
 }
+
+// The first charger has just gone out of service, with eight hours left.
+fn bench_with_a_charger_out() -> Bench {
+  var bench = Bench.new(example_plan(), tablets(40))
+  expect bench.work(charger, List.filled(9, Outcome.no_answer)) == "T1 T2 T3"
+  bench
+}
+
+test "a trial is due ten minutes after each fault, and takes a tablet that the rules allow" {
+  var bench = bench_with_a_charger_out()
+  expect bench.next_rest_end(charger, 8h) == 8h - 10m
+  expect bench.begin(charger, 8h - 10m + 1us) == "idle"
+  expect bench.work(charger, [:no_answer, :passed], 8h - 10m) == "T4"
+
+  expect bench.begin(charger, 8h - 20m + 1us) == "idle"
+    and bench.begin(charger, 20m - 1us) == "idle"
+  expect bench.begin(charger, 8h - 20m) == "T5 charge"
+
+  // A trial that's cut off shows nothing.
+  _ = bench.finish(charger, :interrupted, 7h)
+  expect bench.out_of_service() == ["charger-1"]
+}
+
+test "a verdict on a trial puts the station back in service, with a clean record" {
+  var bench = bench_with_a_charger_out()
+  verdict = each(Outcome.passed, :failed)
+  expect bench.work(charger, [verdict, :no_answer, :no_answer], 7h) == "T4 T5 T6"
+  expect bench.out_of_service().is_empty()
+  expect bench.work(charger, [:no_answer, :no_answer], 7h) == "T7"
+  expect bench.out_of_service() == ["charger-1"]
+}
+
+test "a station is out for good after twelve trials in a row have faulted" {
+  var bench = bench_with_a_charger_out()
+  for trial in 1..=11 {
+    expect bench.work(charger, [:no_answer], 8h - trial * 10m) != ""
+  }
+
+  // A pass starts the count again.
+  expect bench.work(charger, [:passed, :no_answer, :no_answer, :no_answer], 6h) == "T15 T16 T17 T18"
+  for trial in 1..=12 {
+    expect bench.work(charger, [:no_answer], 6h - trial * 10m) != ""
+  }
+
+  expect bench.begin(charger, 1h) == "idle" and bench.out_of_service() == ["charger-1"]
+}

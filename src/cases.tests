@@ -122,6 +122,70 @@ test "a rest that would outlast the shift isn't waited for" with scenarios {
   })
 }
 
+const four_tablets = "serial,model\nT1,pro\nT2,pro\nT3,pro\nT4,pro\n"
+
+test "a trial brings a station back into service" with scenarios {
+  with_files(one_rig_plan, four_tablets, rig_errors(7), () => {
+    expect_report(speed: 1000, exit_code: 0, """
+      T1 pro, wiped: B resale 24000c
+        charger charge passed 5c
+        wiper wipe passed 150c
+        rig board station_error 250c x3
+        rig board passed 250c
+      T2 pro, wiped: B resale 24000c
+        charger charge passed 5c
+        wiper wipe passed 150c
+        rig board station_error 250c x3
+        rig board passed 250c
+      T3 pro, wiped: B resale 24000c
+        charger charge passed 5c
+        wiper wipe passed 150c
+        rig board station_error 250c
+        rig board passed 250c
+      T4 pro, wiped: B resale 24000c
+        charger charge passed 5c
+        wiper wipe passed 150c
+        rig board passed 250c
+      """)
+  })
+}
+
+test "a dead station gets twelve trials" with scenarios {
+  with_files(one_rig_plan, four_tablets, dead_rig, () => {
+    expect_report(speed: 2000, exit_code: 1, """
+      T1 pro, wiped: board station_faults, may be B salvage
+        charger charge passed 5c
+        wiper wipe passed 150c
+        rig board station_error 250c x6
+      T2 pro, wiped: board station_faults, may be B salvage
+        charger charge passed 5c
+        wiper wipe passed 150c
+        rig board station_error 250c x6
+      T3 pro, wiped: board station_faults, may be B salvage
+        charger charge passed 5c
+        wiper wipe passed 150c
+        rig board station_error 250c x6
+      T4 pro, wiped: board station_faults, may be B salvage
+        charger charge passed 5c
+        wiper wipe passed 150c
+        rig board station_error 250c
+      rig is out of service
+      """)
+  })
+}
+
+test "nine errors in a row on the only rig leave no tablet unfinished" with scenarios {
+  pallet = "serial,model\n" + List.filled_by(30, at => "T{at + 1},pro\n").join("")
+  with_files(one_rig_plan, pallet, rig_errors(9), () => {
+    ended = run_command("plan pallet script")
+    expect ended.exit_code == 0
+
+    // Two trials fault, and the third passes.
+    news = ended.stderr.lines().filter(line => line.ends_with("service")).map(line => copy line)
+    expect news == ["0:04:10 rig is out of service", "0:35:40 rig is back in service"]
+  })
+}
+
 const twin_rigs_plan = `
   {
     "shift_seconds": 28800,

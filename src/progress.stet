@@ -53,7 +53,11 @@ pub fn show_job(elapsed: Duration, job: Job, outcome: Outcome, aftermath: Afterm
   time = clock_face(elapsed)
   post("{time} {job.station}: {job.serial} {job.step.name} {outcome}")
   if aftermath.grade is some(grade) { post("{time} {job.serial} is graded {grade}") }
-  if not aftermath.is_in_service { post("{time} {job.station} is out of service") }
+  match (aftermath.was_in_service, aftermath.is_in_service) {
+    (true, false) => post("{time} {job.station} is out of service")
+    (false, true) => post("{time} {job.station} is back in service")
+    (true, true) | (false, false) => {}
+  }
 }
 
 fn clock_face(elapsed: Duration) -> LogLine {
