@@ -1,6 +1,6 @@
 // The owner's cases, run through the real main on a simulated machine.
 import json
-import server/scenarios { run_command, write_file }
+import server/scenarios { run_command, start_command, wait }
 import ./main
 import ./report { Report }
 import ./unit { Run }
@@ -119,6 +119,16 @@ test "a rest that would outlast the shift isn't waited for" with scenarios {
     began = Clock.monotonic()
     expect_report(speed: 10, exit_code: 1, three_errors)
     expect Clock.monotonic() - began < 1s
+  })
+}
+
+test "a signal during a rest gives the report, which still blames the station" with scenarios {
+  with_files(one_rig_plan, one_tablet, dead_rig, () => {
+    process = start_command("plan pallet script --speed 100 --quiet")
+    wait(4s)
+    process.signal(:int)
+    expect process.wait_for_exit(1s) == 130
+    expect describe(process.stdout()) == three_errors
   })
 }
 

@@ -95,6 +95,17 @@ pub fn of(plan: Plan, done: Bench, was_stopped: Bool) -> Report {
     any unit in done.units { describes_unfinished(row, unit) }
   }
 
+  // A station that needs mending is never hidden by a signal, and no other holdup is blamed on one.
+  claim every row in result.unfinished {
+    any unit in done.units {
+      row.serial == unit.serial and (row.reason is :station_faults) == done.is_stranded(unit)
+    }
+  }
+
+  claim every row in result.unfinished {
+    row.reason is :station_faults or (row.reason is :stopped) == was_stopped
+  }
+
   var graded = List<Graded>(), unfinished = List<Unfinished>()
   for unit in done.units {
     match unit.next {
