@@ -94,6 +94,18 @@ fn Post.note(edit self, at: Size, unit: Unit, outcome: Outcome, time_left: Durat
   if unit.faults_at(@station.name) >= quick_tries { @retries_due[at] = time_left - rest }
 }
 
+fn Post.next_rest_end(self, time_left: Duration) -> Duration? {
+  claim if result is some(first) { first < time_left }
+  claim if @trial_due is some(due) and due < time_left { result is some(first) and due <= first }
+  claim every _, due in @retries_due {
+    if due < time_left { result is some(first) and due <= first }
+  }
+
+  var ends = @retries_due.values()
+  if @trial_due is some(due) { ends.push(due) }
+  ends.filter(due => due < time_left).max()
+}
+
 pub type Bench {
   pub readonly units: List<Unit>,
   posts: List<Post>,
@@ -280,6 +292,16 @@ pub fn Bench.start(edit self, station: Size, time_left: Duration) -> Job? {
     }
   }
 
+  // No station gets a step that it has faulted on six times, or a job that isn't allowed yet.
+  claim if result is some(job) and @posts[station].holds is some(at) {
+    @units[at].runs.count(run => {
+      run.step == job.step.name
+        and run.station == job.station
+        and run.outcome is :station_error | :no_answer
+    }) < 6 and (old self).could_start((old @posts)[station], at, time_left)
+  }
+
+  claim result is none or (old @posts)[station].may_work(time_left)
   claim if result is none { identical(self, old self) }
 
   at = try @next_for(@posts[station], time_left)
@@ -312,6 +334,13 @@ pub fn Bench.finish(edit self, station: Size, outcome: Outcome, time_left: Durat
     }
   }
 
+  // A fault that leaves the station out of service keeps it from all work for ten minutes.
+  claim if outcome is :station_error | :no_answer and not @posts[station].is_in_service() {
+    every later: Duration {
+      later <= time_left - 10m or not @posts[station].may_work(later)
+    }
+  }
+
   edit post = @posts[station]
   at = post.holds.take() else panic("only a station with a job finishes one")
   was_in_service = post.is_in_service()
@@ -327,9 +356,20 @@ pub fn Bench.finish(edit self, station: Size, outcome: Outcome, time_left: Durat
 pub fn Bench.next_rest_end(self, station: Size, time_left: Duration) -> Duration? {
   require station < @posts.size
 
-  var ends = @posts[station].retries_due.values()
-  if @posts[station].trial_due is some(due) { ends.push(due) }
-  ends.filter(due => due < time_left).max()
+  // A station never sleeps past a time at which it could begin a job that it can't begin now.
+  claim every at in 0..@units.size {
+    every later: Duration {
+      if later <= time_left
+          and @could_start(@posts[station], at, later)
+          and not @could_start(@posts[station], at, time_left) {
+        result is some(due) and later <= due
+      }
+    }
+  }
+
+  claim if result is some(due) { due < time_left }
+
+  @posts[station].next_rest_end(time_left)
 }
 
 // Whether nothing is running, and nothing more can start, now or after any wait.
@@ -353,7 +393,26 @@ fn Bench.has_work_ahead(self, post: Post, time_left: Duration) -> Bool {
 
 // Whether each station for this tablet's next step is out of service, or has had its quick tries.
 pub fn Bench.is_stranded(self, unit: Unit) -> Bool {
+  claim result
+    == (unit.next is :run(step) and every post in @posts {
+      if post.station.steps.has(step.name) {
+        not post.is_in_service() or unit.faults_at(post.station.name) >= 3
+      }
+    })
+
   unit.next is :run(_) and not @posts.any(post => post.has_fewer_faults(unit, quick_tries))
+}
+
+// The harm that trying elsewhere first could do, if stations each left a tablet to the other.
+// Unless it's stranded, some station that runs its step would take it at once.
+pub proof fn stations_never_wait_for_each_other(bench: Bench, at: Size, time_left: Duration) {
+  require at < bench.units.size
+
+  claim if bench.units[at].next is :run(step) and not bench.is_stranded(bench.units[at]) {
+    any post in bench.posts {
+      post.station.steps.has(step.name) and post.accepts(at, bench.units, bench.posts, time_left)
+    }
+  }
 }
 
 pub fn Bench.out_of_service(self) -> List<Text> {
