@@ -112,6 +112,33 @@ test "a rest is ten minutes of the shift, from the end of the fault" {
   expect Clock.monotonic() - began == (30m + 6 * 4m + 3 * 10m) / speed + 6 * timer_slack
 }
 
+test "a wait is rounded up, or a station would wake too soon and spin" {
+  clock = ShiftClock { began: Clock.monotonic(), length: 8h, speed: 7 }
+  expect clock.real_time(1us) == 1us and clock.real_time(7s) == 1s
+}
+
+type LateTimer {}
+
+LateTimer is Timer {
+  fn sleep(self, time: Duration) -> Timer.sleep {
+    if tasks.sleep(time + 5s) is :woke { :woke } else { :canceled }
+  }
+
+  fn block_core(self, _time: Duration) { panic("nothing blocks the core") }
+}
+
+test "a station that wakes too late for its step ends the shift at once"
+    with Stations = FakeStations { hung: ["rig-1"] }, Timer = LateTimer {} {
+  sim.set_max_delay(0ms)
+  began = Clock.monotonic()
+
+  // The rig's rest ends at 52 minutes, which leaves a second to spare for a test of two.
+  plan = Plan { ..example_plan(), shift: 54m + 1s, stations: example_plan().stations[1..5] }
+  done = work(plan, tablets(1), 1)
+  expect done.units[0].runs.count(run => run.outcome is :no_answer) == 3
+  expect Clock.monotonic() - began == 52m + 3 * timer_slack + 5s
+}
+
 test "a garbled answer is the station's fault" with Stations = FakeStations {} {
   Stations.run.answer_next(:malformed)
   done = work(example_plan(), tablets(1), 1)
