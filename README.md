@@ -31,13 +31,19 @@ It exits with 0 if every tablet was graded, 1 if some are unfinished, 2 for a mi
 tablet fails, and `faults`. A fault makes a station answer with an `error`, or `hang`, from its
 `first_job` (1 by default) to its `last_job` (for good by default). With `{}`, everything passes.
 
+## When a station faults
+The tablet goes back in line, and its step is tried at another station first, if one is in service and
+has faulted on it less. A station gets six tries at a tablet's step, and waits ten minutes before each of
+the last three. One that faults on three tablets in a row is out of service, but gets a trial job every
+ten minutes, until one gives a result or twelve have faulted. [NOTES.md](NOTES.md) has the exact rules.
+
 ## The report
 - `graded` has each tablet's grade, outlet and value, whether it was `wiped`, all its `runs`, and the
   steps that were `dropped`: `cannot_change_grade`, `cannot_repay_cost` or `would_not_charge`.
 - `unfinished` has each other tablet's runs, the step that it's waiting for, and why: `station_faults`,
   `out_of_time` or `stopped`. Its `possible_grades` are those that no failure has ruled out, and that
   are worth at least as much as the best that it has earned.
-- `stations_out_of_service` names the stations that kept faulting.
+- `stations_out_of_service` names the stations that are out of service when the shift ends.
 
 ## What's proved
 These hold for a plan and a pallet of any size, in a run that doesn't crash.
@@ -50,6 +56,9 @@ These hold for a plan and a pallet of any size, in a run that doesn't crash.
 - The report lists each tablet on the bench once, as graded or as unfinished. A row has all of its
   tablet's runs, and is `wiped` just when they show a passed wipe. A graded row has its grade's outlet
   and value. The JSON that's printed is that report.
+- An unfinished row's possible grades are just those described above, in the plan's order. Its reason is
+  `station_faults` just when each station for its step is out of service or has faulted on that step
+  three times or more, even if the shift was stopped. Counting those faults is only tested.
 - The program doesn't stop catching signals until it has printed the report, or failed to. Which signals
   it catches is only tested.
 
@@ -72,9 +81,14 @@ These hold for a plan and a pallet of any size, in a run that doesn't crash.
   No other possible grade would leave more once its own tests were paid for.
 - The bench never has a tablet in two stations. Until it's graded, it's in a station or in the line for
   its next step.
-- A free station that asks for work gets the earliest tablet that it can run in the time left, unless
-  it's out of service or has given up on that tablet. The bench is done just when no station has a
-  tablet, and none could get one.
+- A free station that asks for work gets the earliest tablet that it can run in the time left, and that
+  the rules on faults allow. The bench is done just when no station has a tablet, and none could get
+  one, now or after any wait. An idle station is never told to sleep past its next chance. That the
+  code's rules on faults are those in NOTES.md is only tested, apart from the two points below.
+- A station is never handed a tablet's step that it has faulted on six times, or any job within ten
+  minutes of a fault that left it out of service. That the bench is told the right time is only tested.
+- Stations never each leave a tablet to the other. While one for its step is in service and has faulted
+  on it fewer than three times, the rules on faults let some station take it at once.
 
 ## Where the proofs stop
 - A proof can't follow the bench while the stations' tasks share it, so the bench's steps and a task's
@@ -90,11 +104,13 @@ These hold for a plan and a pallet of any size, in a run that doesn't crash.
 - That each station has one task, that idle ones are woken, that the program doesn't crash, and that
   the shift ends. These are tried with tasks in any order, and calls that are lost or late.
 - That a shift with enough time and no faults grades every tablet.
-- The order of the tests, when a station gives up or goes out of service, time limits and signals.
-- The report's `dropped`, `reason` and `stations_out_of_service`, the summary and the stand-ins.
+- The order of the tests, time limits and signals.
+- Trying elsewhere first, the waits between tries, when a station goes out of service, and its trials.
+- The report's `dropped` and `stations_out_of_service`, the progress, the summary and the stand-ins.
 - That unread progress doesn't hold up the stations. The compiler keeps their tasks from writing it.
 
 A separate model of the spec judges the reports of generated shifts, with and without faults. They
 have up to six tablets of two models, grades for every outlet that may require any step, and shifts
-that end early. The built program is tested on 20,000 tablets and 60 stations, which takes about two
-seconds.
+that end early. A second model, of the rules on faults, judges when each job begins and when the shift
+ends, with up to four faulty stations. The built program is tested on 20,000 tablets and 60 stations,
+which takes about two seconds.
