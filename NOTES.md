@@ -1,15 +1,18 @@
 # Notes
 
 ## Open questions about the spec
-None.
+- Should the script be allowed to give defects to a graded tablet that has left? It's refused today, like
+  any serial that isn't on the pallet. So to finish the leftovers with an empty pallet, the first shift's
+  script has to be cut down to them.
 
 ## Rules that must always hold
-1. No tablet is cleared for resale without a confirmed wipe and a pass on every test that its grade
-   requires.
+1. No tablet is cleared for resale unless its row's runs show a passed wipe, and a pass on every test that
+   today's plan requires for its grade.
 2. An optional test never starts if it costs more cents than the most it could add, which is the most
    that passing it could change the tablet's value, whatever the other tests show.
 3. A station fault never lowers a grade, however often a step is tried. The tablet gets the grade that
-   it would have had without the fault, or is listed as unfinished.
+   it would have had without the fault, or is listed as unfinished. Across shifts, this compares shifts
+   on the same plan.
 4. No tablet is undersold: it gets the most valuable grade that it has earned, and testing doesn't
    stop while a better grade could still repay its tests.
 5. Every tablet on the pallet is in the report exactly once, however the shift ends. Its row has all
@@ -17,9 +20,12 @@ None.
 6. A station holds one tablet at a time, and a tablet is in one station at a time.
 7. A station gets only a step that it can run.
 8. A tablet is charged before anything else, and gets no test until its wipe has passed or failed.
-9. No station tries a tablet's step more than six times, or starts a job within ten minutes of a fault
-   that left it out of service.
+9. No station tries a tablet's step more than six times in a shift, or starts a job within ten minutes of
+   a fault in that shift that left it out of service.
 10. The shift never ends by itself while an allowed try could still start and fit in it.
+11. With the same plan and defects, a tablet that's graded over several shifts gets the grade that one
+    long shift would give it. No step that has passed or failed is run again.
+12. No carried run is lost or changed, and no unfinished tablet is left behind.
 
 ## Other rules
 ### Grades and tests
@@ -53,7 +59,7 @@ Minutes are shift time, and count from the end of the fault.
 - A station doesn't take a tablet's step while another that can run it is in service and has faulted on
   it fewer times, even if that one is busy or leaving it alone. Meanwhile it takes other tablets.
 - After its third, fourth and fifth faults on a tablet's step, a station leaves that step alone for ten
-  minutes. After its sixth, it never takes it again. These faults are never forgotten.
+  minutes. After its sixth, it never takes it again. These faults count for the rest of the shift.
 - A station that faults on three different tablets, with no pass or fail in between, is out of service.
   Ten minutes after its latest fault it may take one trial job, which is an ordinary run in every way.
 - A trial that passes or fails puts its station back in service, with no tablets counted against it. Any
@@ -65,6 +71,25 @@ Minutes are shift time, and count from the end of the fault.
 - `stations_out_of_service` names those that are out when the shift ends, even if a trial is due.
 - A tablet's reason is `station_faults` when each station for its step is either out of service or has
   faulted on that tablet's step three times or more. That holds even if the shift was stopped.
+
+### Carrying over
+- Any report that the program has printed can be carried over, however large, with or without
+  `carried_runs`. One that lacks any other field, or has an unknown one, isn't a whole report.
+- A tablet on the pallet that's in the report, graded or unfinished, begins with all of that row's runs.
+- The report's unfinished tablets that aren't on the pallet go ahead of the pallet's, in the report's order,
+  and count as on the pallet for every rule. Its graded ones that aren't on the pallet aren't reported.
+- A carried pass or failure counts as if it were found today. All else is worked out again by today's plan.
+  A run at a station or of a test that the plan lacks stays in the row, and such a test counts for no grade.
+- Every station begins in service. Carried faults don't count toward tries, rests, trying elsewhere first
+  or `station_faults`, and the script counts jobs from 1.
+- A row lists its carried runs first, with the cents that were paid then, and `carried_runs` counts them.
+- The progress and the summary's cost have only this shift's runs, so a tablet that's graded with no new
+  run gets no line. The summary's other figures, and the exit code, cover the whole new report.
+- These are refused: a serial that's in the report twice, a model that differs from the pallet's, and a
+  joining tablet whose model has no values. So is any row, even of a tablet that has left, with a serial
+  that no pallet could have, a run of a step after its pass or failure, another step before a passed
+  charge, or a test before the wipe's pass or failure.
+- An empty pallet still needs its line of column names.
 
 ### The command
 - The stations are always stand-ins. No real ones will be connected.
