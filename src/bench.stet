@@ -63,8 +63,9 @@ fn Post.has_fewer_faults(self, unit: Unit, faults: Int) -> Bool {
 fn Post.accepts(self, at: Size, units: [Unit], posts: [Post], time_left: Duration) -> Bool {
   require at < units.size
 
-  // Only faults make a station turn a tablet away.
-  claim if @faulted_units.is_empty() and not units[at].runs.any(run => run.outcome.is_fault()) {
+  // Only this shift's faults make a station turn a tablet away.
+  claim if @faulted_units.is_empty()
+      and not units[at].runs[units[at].carried_runs..].any(run => run.outcome.is_fault()) {
     result
   }
 
@@ -292,9 +293,9 @@ pub fn Bench.start(edit self, station: Size, time_left: Duration) -> Job? {
     }
   }
 
-  // No station gets a step that it has faulted on six times, or a job that isn't allowed yet.
+  // No station gets a step that it has faulted on six times today, or a job that isn't allowed yet.
   claim if result is some(job) and @posts[station].holds is some(at) {
-    @units[at].runs.count(run => {
+    @units[at].runs[@units[at].carried_runs..].count(run => {
       run.step == job.step.name
         and run.station == job.station
         and run.outcome is :station_error | :no_answer

@@ -1,4 +1,4 @@
-import ./samples { example_plan, tablets }
+import ./samples { carried_tablet, example_plan, tablets }
 
 // The example plan's stations.
 const charger = 0
@@ -170,4 +170,23 @@ test "a station is out for good after twelve trials in a row have faulted" {
   }
 
   expect bench.begin(charger, 1h) == "idle" and bench.out_of_service() == ["charger-1"]
+}
+
+test "carried faults don't send a step elsewhere" {
+  var bench = Bench.new(example_plan(), [carried_tablet("charge no_answer", "charger-1")])
+  expect bench.begin(charger) == "T1 charge"
+}
+
+test "a step that faulted six times in an earlier shift gets six more tries" {
+  earlier = "charge passed, wipe passed, battery passed" + ", board no_answer".repeat(6)
+  var bench = Bench.new(example_plan(), [carried_tablet(earlier, "rig-1")])
+  expect not bench.is_stranded(bench.units[0])
+
+  faults = List.filled(9, Outcome.no_answer)
+  expect bench.work(rig, faults) == "T1 T1 T1"
+  for time_left in [8h - 10m, 8h - 20m, 8h - 30m] {
+    expect bench.work(rig, faults, time_left) == "T1"
+  }
+
+  expect bench.is_done(8h - 30m)
 }

@@ -1,7 +1,7 @@
 // Rules and a plan that the tests share.
 import ./grading { Cents, Grade, Results, Rules, Step }
 import ./plan { Plan }
-import ./unit { Unit }
+import ./unit { Outcome, Run, Unit }
 
 pub fn step(name: Str, cents: Cents) -> Step { Step { name, cents, duration: 1m } }
 
@@ -37,4 +37,18 @@ pub fn example_plan() -> Plan {
 pub fn tablets(count: Size) -> List<Unit> {
   model = example_plan().models["slate-pro"]
   List.filled_by(count, at => Unit.new("T{at + 1}", "slate-pro", model))
+}
+
+// Reads runs such as "charge passed, wipe no_answer". Each cost 7 cents at this station.
+pub fn runs(text: Str, station: Str = "old") -> List<Run> {
+  text.split(',').filter(run => not run.is_blank()).map(run => {
+    [name, ending] = run.words().list() else panic("a run is a step and an outcome")
+    outcome = Outcome.from_name(ending) else panic("that's an outcome")
+    Run { step: name, station, outcome, cents: 7 }
+  })
+}
+
+// T1, of the example's dearer model, with these runs from an earlier shift.
+pub fn carried_tablet(text: Str, station: Str = "old") -> Unit {
+  Unit.new("T1", "slate-pro", example_plan().models["slate-pro"], runs(text, station))
 }

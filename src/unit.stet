@@ -28,16 +28,41 @@ spec fn shows_verdict(runs: [Run], step: Str) -> Bool {
   any run in runs { run.step == step and run.outcome is :passed | :failed }
 }
 
+// A step isn't run after its pass or failure. Nothing else is tried until the tablet has been
+// charged, and no test until its wipe has a verdict.
+spec fn may_follow(earlier: [Run], step: Str) -> Bool {
+  not shows_verdict(earlier, step)
+    and (step == charge or shows_pass(earlier, charge))
+    and (step == charge or step == wipe or shows_verdict(earlier, wipe))
+}
+
+// Whether the bench could have made these runs, on some plan.
+pub spec fn are_in_order(runs: [Run]) -> Bool {
+  every at, run in runs { may_follow(runs[..at], run.step) }
+}
+
+fn results_of(runs: [Run]) -> Results {
+  var results = Results()
+  for run in runs {
+    if verdict_of(run.outcome) is some(verdict) { results[run.step] = verdict }
+  }
+
+  results
+}
+
 pub type Unit {
   pub readonly serial: Text,
   pub readonly model: Text,
   pub readonly rules: Frozen<Rules>,
   pub readonly results: Results,
   pub readonly runs: List<Run>,
+  // How many of those runs, from the first, were made in earlier shifts.
+  pub readonly carried_runs: Size,
   pub readonly next: Decision,
   // Its results at the start, and after each verdict since.
   stages: ProofOnly<List<Results>>,
 }
+  claim @carried_runs <= @runs.size
   // What happens next depends only on the results, and never on the faults among the runs.
   claim @next == @rules.decide(@results)
   // It only waits for a step that it hasn't had, and that's mandatory or could repay its cost.
@@ -55,11 +80,7 @@ pub type Unit {
   claim every run in @runs {
     if verdict_of(run.outcome) is some(verdict) { @results.get(run.step) == verdict }
   }
-  // Nothing else is tried until it has been charged, and no test until its wipe has a verdict.
-  claim every at, run in @runs { run.step == charge or shows_pass(@runs[..at], charge) }
-  claim every at, run in @runs {
-    run.step == charge or run.step == wipe or shows_verdict(@runs[..at], wipe)
-  }
+  claim are_in_order(@runs)
   // It reached its results from none, by one verdict at a time on the step that they called for.
   claim @stages.size > 0
     and @stages[0].is_empty()
@@ -84,13 +105,26 @@ pub spec fn are_same_tablets(a: [Unit], b: [Unit]) -> Bool {
   a.size == b.size and every at in 0..a.size { is_same_tablet(a[at], b[at]) }
 }
 
-pub fn Unit.new(serial: Str, model: Str, rules: Frozen<Rules>) -> Unit {
-  claim result.serial == serial and result.model == model and result.rules == rules
-  claim result.results.is_empty() and result.runs.is_empty()
+// `carried` is the runs that it had in earlier shifts.
+pub fn Unit.new(serial: Str, model: Str, rules: Frozen<Rules>, carried: [Run] = []) -> Unit {
+  proved require are_in_order(carried)
 
-  results = Results()
+  claim result.serial == serial and result.model == model and result.rules == rules
+  claim result.runs == carried and result.carried_runs == carried.size
+  claim if carried.is_empty() { result.results.is_empty() }
+
+  results = results_of(carried)
   next = rules.decide(results)
-  Unit { serial, model, rules, results, runs: [], next, stages: proof_only([results]) }
+  Unit {
+    serial,
+    model,
+    rules,
+    results,
+    runs: carried,
+    carried_runs: carried.size,
+    next,
+    stages: proof_only([results]),
+  }
 }
 
 // The step that the tablet is waiting for, or none once it has its grade.
@@ -131,10 +165,12 @@ pub fn Unit.record(edit self, station: Str, outcome: Outcome) {
   }
 }
 
-// How many times this station has faulted on the step that the tablet is waiting for.
+// How many times this station has faulted in this shift on the step that the tablet is waiting for.
 pub fn Unit.faults_at(self, station: Str) -> Int {
   step = @next_step() else return 0
-  @runs.count(run => run.step == step.name and run.station == station and run.outcome.is_fault())
+  @runs[@carried_runs..].count(
+    run => run.step == step.name and run.station == station and run.outcome.is_fault()
+  )
 }
 
 // Whether no step passed for one of these and failed for the other. Their faults may be anything.

@@ -35,3 +35,34 @@ test "faults between the verdicts make no difference" (outcomes: List<Outcome>) 
   verdicts = outcomes.filter(outcome => outcome is :passed | :failed)
   expect after(outcomes).next == after(verdicts).next
 }
+
+// What a tablet that's carried over with these runs needs next, or its grade.
+fn resumed(runs: Str) -> Text {
+  match Unit.new("T1", "slate", Frozen.of(samples.rules()), samples.runs(runs)).next {
+    :run(step) => step.name
+    :award(grade) => "-> {grade.name}"
+  }
+}
+
+test resumed {
+  ""                                       => "charge"
+  "charge no_answer, charge station_error" => "charge"
+  "charge failed"                          => "-> parts"
+  "charge passed, wipe interrupted"        => "wipe"
+  "charge passed, wipe failed"             => "board"
+  "charge passed, wipe passed, camera passed" => "screen"
+  "charge passed, wipe passed, camera failed, screen passed" => "-> B"
+  "charge passed, wipe passed, sound passed, keys failed" => "screen"
+}
+
+test "a new run follows the carried ones, whose faults aren't counted" {
+  earlier = "charge passed, wipe no_answer, wipe station_error"
+  var unit = samples.carried_tablet(earlier, "wiper")
+  expect unit.faults_at("wiper") == 0
+
+  unit.record("wiper", :no_answer)
+  expect unit.faults_at("wiper") == 1 and unit.carried_runs == 3
+  expect unit.runs
+    == samples.runs(earlier, "wiper")
+      + [Run { step: "wipe", station: "wiper", outcome: :no_answer, cents: 150 }]
+}
