@@ -76,8 +76,8 @@ pub fn show_summary(findings: Report) {
   Log.line("{resale} for resale, {repair} for repair, {parts} for parts, {unfinished} unfinished")
 
   worth = findings.graded.sum(row => i128(row.value_cents))
-  spent =
-    findings.graded.sum(row => cost(row.runs)) + findings.unfinished.sum(row => cost(row.runs))
+  spent = findings.graded.sum(row => cost(row.runs[row.carried_runs..]))
+    + findings.unfinished.sum(row => cost(row.runs[row.carried_runs..]))
   Log.line("the graded tablets are worth {worth} cents, and the shift cost {spent}")
 }
 

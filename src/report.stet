@@ -18,6 +18,7 @@ pub data Graded {
   outlet: Outlet,
   value_cents: Cents,
   wiped: Bool,
+  carried_runs: Size,
   runs: List<Run>,
   dropped: List<Dropped>,
 }
@@ -32,6 +33,7 @@ pub data Unfinished {
   reason: Holdup,
   possible_grades: List<Text>,
   wiped: Bool,
+  carried_runs: Size,
   runs: List<Run>,
 }
 
@@ -52,6 +54,7 @@ spec fn describes_graded(row: Graded, unit: Unit) -> Bool {
     and row.outlet == grade.outlet
     and row.value_cents == grade.cents
     and row.runs == unit.runs
+    and row.carried_runs == unit.carried_runs
     and row.wiped == shows_pass(row.runs, grading.wipe)
     and every step in grade.requires { shows_pass(row.runs, step.name) }
 }
@@ -62,6 +65,7 @@ spec fn describes_unfinished(row: Unfinished, unit: Unit) -> Bool {
     and row.model == unit.model
     and row.waiting_for == step.name
     and row.runs == unit.runs
+    and row.carried_runs == unit.carried_runs
     and row.wiped == shows_pass(row.runs, grading.wipe)
     and row.possible_grades
       == unit.rules.grades.filter(grade => could_end_as(unit, grade)).map(grade => grade.name)
@@ -134,6 +138,7 @@ fn graded_row(plan: Plan, unit: Unit, grade: Grade) -> Graded {
     outlet: grade.outlet,
     value_cents: grade.cents,
     wiped: is_wiped(unit),
+    carried_runs: unit.carried_runs,
     runs: unit.runs,
     dropped: not_run.map(step => Dropped { step, reason: drop_reason(unit, grade, step) }),
   }
@@ -165,6 +170,7 @@ fn unfinished_row(unit: Unit, waiting_for: Str, reason: Holdup) -> Unfinished {
     reason,
     possible_grades: possible.map(grade => copy grade.name),
     wiped: is_wiped(unit),
+    carried_runs: unit.carried_runs,
     runs: unit.runs,
   }
 }

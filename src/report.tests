@@ -40,10 +40,25 @@ test "an unfinished tablet has its runs, and no grade" {
       reason: :out_of_time,
       possible_grades: ["A", "B", "fixable", "salvage"],
       wiped: false,
+      carried_runs: 0,
       runs: [
         Run { step: "charge", station: "s", outcome: :passed, cents: 5 },
         Run { step: "wipe", station: "s", outcome: :no_answer, cents: 150 },
       ],
     },
   ]
+}
+
+test "a row lists its carried runs first, and counts them" {
+  plan = example_plan()
+  earlier = "charge passed, wipe passed, sound failed, battery failed"
+  var tablet = samples.carried_tablet(earlier)
+  waiting = of(plan, Bench.new(plan, [tablet]), was_stopped: false).unfinished[0]
+  expect waiting.wiped and waiting.carried_runs == 4 and waiting.runs == samples.runs(earlier)
+
+  tablet.record("s", :passed)
+  row = of(plan, Bench.new(plan, [tablet]), was_stopped: false).graded[0]
+  expect row.grade == "fixable" and row.carried_runs == 4
+  expect row.runs
+    == samples.runs(earlier) + [Run { step: "board", station: "s", outcome: :passed, cents: 250 }]
 }
