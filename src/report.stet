@@ -5,11 +5,14 @@ import ./grading { Cents, Grade, Outlet }
 import ./plan { Plan }
 import ./unit { Run, Unit, shows_pass }
 
-pub data Report is Json {
+// A later shift may read this, however old it is. The first reports had no `carried_runs`.
+pub data Report {
   graded: List<Graded>,
   unfinished: List<Unfinished>,
   stations_out_of_service: List<Text>,
 }
+
+pub Report is Json { is_saved = true }
 
 pub data Graded {
   serial: Text,
@@ -18,7 +21,7 @@ pub data Graded {
   outlet: Outlet,
   value_cents: Cents,
   wiped: Bool,
-  carried_runs: Size,
+  carried_runs: Size = 0,
   runs: List<Run>,
   dropped: List<Dropped>,
 }
@@ -33,7 +36,7 @@ pub data Unfinished {
   reason: Holdup,
   possible_grades: List<Text>,
   wiped: Bool,
-  carried_runs: Size,
+  carried_runs: Size = 0,
   runs: List<Run>,
 }
 

@@ -41,13 +41,29 @@ pub spec fn are_in_order(runs: [Run]) -> Bool {
   every at, run in runs { may_follow(runs[..at], run.step) }
 }
 
-fn results_of(runs: [Run]) -> Results {
+fn add_verdict(edit results: Results, run: Run) {
+  if verdict_of(run.outcome) is some(verdict) { results[run.step] = verdict }
+}
+
+// Describes the first of these runs that the bench couldn't have made.
+pub fn find_misstep(runs: [Run]) -> Text? {
+  claim (result is none) == are_in_order(runs)
+
   var results = Results()
   for run in runs {
-    if verdict_of(run.outcome) is some(verdict) { results[run.step] = verdict }
+    if objection(results, run.step) is some(why) { return "has a run of \"{run.step}\" {why}" }
+    add_verdict(edit results, run)
   }
 
-  results
+  none
+}
+
+fn objection(results: Results, step: Str) -> Str? {
+  if results.has(step) { return "after its pass or failure" }
+  if step == charge { return none }
+  if results.get(charge) != :passed { return "before a passed charge" }
+  if step != wipe and not results.has(wipe) { return "before the wipe's pass or failure" }
+  none
 }
 
 pub type Unit {
@@ -113,7 +129,8 @@ pub fn Unit.new(serial: Str, model: Str, rules: Frozen<Rules>, carried: [Run] = 
   claim result.runs == carried and result.carried_runs == carried.size
   claim if carried.is_empty() { result.results.is_empty() }
 
-  results = results_of(carried)
+  var results = Results()
+  for run in carried { add_verdict(edit results, run) }
   next = rules.decide(results)
   Unit {
     serial,
