@@ -1,4 +1,4 @@
-// The command: reads the three input files, works one shift, and prints the report.
+// The command: reads the input files, works one shift, and prints the report.
 import cli
 import exec
 import io
@@ -6,6 +6,7 @@ import json
 import sockets
 import system
 import tasks
+import ./carry_over
 import ./input { Invalid }
 import ./pallet
 import ./plan
@@ -18,14 +19,17 @@ import ./bench
 
 // Grades a pallet of returned tablets on stand-in stations, and prints a report in JSON.
 data Options {
-  plan: cli.File,          // the grades, values, tests and stations, in JSON
-  pallet: cli.File,        // the tablets, in CSV
-  stand_ins: cli.File,     // the defects and faults for the stations to act out, in JSON
+  plan: cli.File,  // the grades, values, tests and stations, in JSON
+  pallet: cli.File,  // the tablets, in CSV
+  stand_ins: cli.File,  // the defects and faults for the stations to act out, in JSON
+  carry_over: cli.File?,  // begin with the runs and unfinished tablets in an earlier shift's report
   speed: shift.Speed = 1,  // run N times faster than real time
-  quiet: Bool,             // print no progress or summary on standard error
+  quiet: Bool,  // print no progress or summary on standard error
 }
 
-Options is cli.Cli { plan as "PLAN", pallet as "PALLET", stand_ins as "STAND_INS" }
+Options is cli.Cli {
+  plan as "PLAN", pallet as "PALLET", stand_ins as "STAND_INS", carry_over as "--carry-over REPORT"
+}
 
 // A tablet's results come from the stations by one route, and each link of it has its own claims.
 claim never uses Stations except [shift.attempt]
@@ -52,12 +56,23 @@ fn load<T: Owned>(file: cli.File, parse: fn(Str) -> T fails Invalid) -> T {
 fn run(options: Options) -> u8 {
   claim before pallet.parse(_, used) { last plan.parse returned read and identical(used, read) }
   claim before shift.work(used, _, _, _) { last plan.parse returned read and identical(used, read) }
-
-  // The shift is given the whole pallet, and the report is of the bench that the shift left.
-  claim before shift.work(_, units, _, _) {
-    last pallet.parse returned listed and identical(units, listed)
+  claim before carry_over.parse(_, used, given) {
+    last plan.parse returned read
+      and identical(used, read)
+      and last pallet.parse returned listed
+      and identical(given, listed)
   }
 
+  // The shift is given the whole pallet, with all that's carried over.
+  claim before shift.work(_, units, _, _) {
+    if options.carry_over is none {
+      last pallet.parse returned listed and identical(units, listed)
+    } else {
+      last carry_over.parse returned joined and identical(units, joined)
+    }
+  }
+
+  // The report is of the bench that the shift left.
   claim before report.of(_, done, _) { last shift.work returned left and identical(done, left) }
   claim before deliver(findings) { last report.of returned made and findings == made }
   claim if succeeds { deliver.calls.size == 1 }
@@ -68,7 +83,11 @@ fn run(options: Options) -> u8 {
   claim before sockets.until_signal(_, grace, _) { grace == forever }
 
   the_plan = load(options.plan, text => plan.parse(text))
-  units = load(options.pallet, text => pallet.parse(text, the_plan))
+  var units = load(options.pallet, text => pallet.parse(text, the_plan))
+  if options.carry_over is some(earlier) {
+    units = load(earlier, text => carry_over.parse(text, the_plan, units))
+  }
+
   stations = load(options.stand_ins, text => stand_ins.parse(text, the_plan, units, options.speed))
 
   ((findings, exit_code), received) = sockets.until_signal([:int, :term, :hup], forever, () => {

@@ -127,3 +127,59 @@ test "a station that's taken out of service is announced and reported" with scen
     expect findings.unfinished.count(row => row.reason is :station_faults) == 7
   })
 }
+
+test "the progress and the cost are this shift's, and the other figures the whole report's"
+    with scenarios {
+  with_example(() => {
+    write_file("plan", plan_text.replace("28800", "2990"))
+    write_file("pallet", "serial,model\na,slate-pro\nb,slate-kids\nc,slate-pro\n")
+    write_file("script", "\{}")
+    write_file("earlier", run_command(inputs).stdout)
+
+    // There's only time for the wipe that c is waiting for.
+    write_file("plan", plan_text.replace("28800", "700"))
+    ended = run_command("{inputs} --carry-over earlier")
+    lines = ended.stderr.lines()
+    expect ended.exit_code == 1
+    expect lines[0].starts_with("0:10:00 wiper-") and lines[0].ends_with(": c wipe passed")
+    expect lines[1..].join("\n") == """
+      2 for resale, 0 for repair, 0 for parts, 1 unfinished
+      the graded tablets are worth 34500 cents, and the shift cost 150
+      """
+  })
+}
+
+test "a shift that's stopped loses nothing that was carried over" with scenarios {
+  with_example(() => {
+    write_file("pallet", "serial,model\na,slate-pro\n")
+    write_file("script", "\{}")
+    first = start_command(inputs)
+    wait(25m)
+    first.signal(:int)
+    expect first.wait_for_exit(1s) == 130
+    write_file("earlier", first.stdout())
+
+    write_file("pallet", "serial,model\n")
+    second = start_command("{inputs} --carry-over earlier")
+    wait(5m)
+    second.signal(:term)
+    expect second.wait_for_exit(1s) == 143
+
+    row = read_report(second.stdout()).unfinished[0]
+    expect row.runs[..row.carried_runs] == read_report(first.stdout()).unfinished[0].runs
+    expect row.runs.map(run => run.outcome) == [:passed, :interrupted, :interrupted]
+  })
+}
+
+test "a report that can't be read is refused, and so are defects for a tablet that has left"
+    with scenarios {
+  with_example(() => {
+    expect run_command("{inputs} --carry-over nowhere")
+      == refusal("nowhere: no such file or folder")
+
+    write_file("earlier", run_command(inputs).stdout)
+    write_file("pallet", "serial,model\n")
+    expect run_command("{inputs} --carry-over earlier")
+      == refusal(`script: "P-1002" has defects, but isn't on the pallet`)
+  })
+}
