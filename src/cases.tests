@@ -1,6 +1,6 @@
 // The owner's cases, run through the real main on a simulated machine.
 import json
-import server/scenarios { run_command, start_command, wait }
+import server/scenarios { CommandResult, run_command, start_command, wait, write_file }
 import ./main
 import ./report { Report }
 import ./unit { Run }
@@ -27,22 +27,27 @@ fn describe_runs(runs: [Run]) -> Text {
   streaks.join("\n")
 }
 
+fn describe_history(wiped: Bool, carried_runs: Size) -> Text {
+  carried = if carried_runs > 0 { ", {carried_runs} carried" } else { "" }
+  if wiped { "wiped{carried}" } else { "not wiped{carried}" }
+}
+
 // All that a report says, in fewer lines.
 fn describe(output: Str) -> Text {
   findings = json.decode_strict<Report>(output) catch _ { panic("the output is a report") }
   var lines = List<Text>()
   for row in findings.graded {
-    wiped = if row.wiped { "wiped" } else { "not wiped" }
-    lines.push("{row.serial} {row.model}, {wiped}: {row.grade} {row.outlet} {row.value_cents}c")
+    history = describe_history(row.wiped, row.carried_runs)
+    lines.push("{row.serial} {row.model}, {history}: {row.grade} {row.outlet} {row.value_cents}c")
     lines.push(describe_runs(row.runs))
     for drop in row.dropped { lines.push("  dropped {drop.step} {drop.reason}") }
   }
 
   for row in findings.unfinished {
-    wiped = if row.wiped { "wiped" } else { "not wiped" }
+    history = describe_history(row.wiped, row.carried_runs)
     possible = row.possible_grades.join(" ")
     lines.push(
-      "{row.serial} {row.model}, {wiped}: {row.waiting_for} {row.reason}, may be {possible}"
+      "{row.serial} {row.model}, {history}: {row.waiting_for} {row.reason}, may be {possible}"
     )
     lines.push(describe_runs(row.runs))
   }
@@ -51,8 +56,8 @@ fn describe(output: Str) -> Text {
   lines.join("\n")
 }
 
-fn expect_report(speed: Int, exit_code: Int, expected: Str) {
-  ended = run_command("plan pallet script --speed {speed} --quiet")
+fn expect_report(speed: Int, exit_code: Int, expected: Str, options: Str = "") {
+  ended = run_command("plan pallet script --speed {speed} --quiet {options}".trim())
   expect describe(ended.stdout) == expected
   expect ended.exit_code == exit_code and ended.stderr == ""
 }
@@ -273,5 +278,264 @@ test "the possible grades are worth at least what's been earned" with scenarios 
         wiper wipe passed 150c
         rig board passed 250c
       """)
+  })
+}
+
+fn expect_carried(earlier: Str, speed: Int, exit_code: Int, expected: Str) {
+  write_file("earlier", earlier)
+  expect_report(speed, exit_code, expected, "--carry-over earlier")
+}
+
+const carry_plan = `
+  {
+    "shift_seconds": 28800,
+    "charge": {"cents": 5, "seconds": 100},
+    "wipe": {"cents": 150, "seconds": 100},
+    "tests": [
+      {"name": "board", "cents": 250, "seconds": 300},
+      {"name": "cosmetic", "cents": 600, "seconds": 200}
+    ],
+    "grades": [
+      {"name": "A", "outlet": "resale", "requires": ["board", "cosmetic"]},
+      {"name": "B", "outlet": "resale", "requires": ["board"]},
+      {"name": "salvage", "outlet": "parts", "requires": []}
+    ],
+    "values": {
+      "pro": {"A": 32000, "B": 24000, "salvage": 3500},
+      "kids": {"A": 3000, "B": 2500, "salvage": 400}
+    },
+    "stations": [
+      {"name": "charger", "steps": ["charge"]},
+      {"name": "wiper", "steps": ["wipe"]},
+      {"name": "rig", "steps": ["board", "cosmetic"]}
+    ]
+  }
+  `
+
+const short_shift_report = `
+  {"graded": [
+    {"serial": "T1", "model": "kids", "grade": "B", "outlet": "resale", "value_cents": 2500,
+     "wiped": true, "carried_runs": 0, "runs": [
+      {"step": "charge", "station": "charger", "outcome": "passed", "cents": 5},
+      {"step": "wipe", "station": "wiper", "outcome": "passed", "cents": 150},
+      {"step": "board", "station": "rig", "outcome": "passed", "cents": 250}
+    ], "dropped": [{"step": "cosmetic", "reason": "cannot_repay_cost"}]}
+  ], "unfinished": [
+    {"serial": "T2", "model": "pro", "waiting_for": "cosmetic", "reason": "out_of_time",
+     "possible_grades": ["A", "B"], "wiped": true, "carried_runs": 0, "runs": [
+      {"step": "charge", "station": "charger", "outcome": "passed", "cents": 5},
+      {"step": "wipe", "station": "wiper", "outcome": "passed", "cents": 150},
+      {"step": "board", "station": "rig", "outcome": "passed", "cents": 250}
+    ]},
+    {"serial": "T3", "model": "pro", "waiting_for": "board", "reason": "out_of_time",
+     "possible_grades": ["A", "B", "salvage"], "wiped": true, "carried_runs": 0, "runs": [
+      {"step": "charge", "station": "charger", "outcome": "passed", "cents": 5},
+      {"step": "wipe", "station": "wiper", "outcome": "passed", "cents": 150}
+    ]}
+  ], "stations_out_of_service": []}
+  `
+
+test "the same pallet is resumed" with scenarios {
+  pallet = "serial,model\nT1,kids\nT2,pro\nT3,pro\n"
+  with_files(carry_plan, pallet, `{"defects": {"T3": ["cosmetic"]}}`, () => {
+    expect_carried(short_shift_report, speed: 1000, exit_code: 0, """
+      T1 kids, wiped, 3 carried: B resale 2500c
+        charger charge passed 5c
+        wiper wipe passed 150c
+        rig board passed 250c
+        dropped cosmetic cannot_repay_cost
+      T2 pro, wiped, 3 carried: A resale 32000c
+        charger charge passed 5c
+        wiper wipe passed 150c
+        rig board passed 250c
+        rig cosmetic passed 600c
+      T3 pro, wiped, 2 carried: B resale 24000c
+        charger charge passed 5c
+        wiper wipe passed 150c
+        rig board passed 250c
+        rig cosmetic failed 600c
+      """)
+  })
+}
+
+test "leftovers go ahead of a new pallet" with scenarios {
+  plan = carry_plan.replace("28800", "990")
+  with_files(plan, "serial,model\nN1,pro\n", `{"defects": {"T2": ["cosmetic"]}}`, () => {
+    expect_carried(short_shift_report, speed: 500, exit_code: 1, """
+      T2 pro, wiped, 3 carried: B resale 24000c
+        charger charge passed 5c
+        wiper wipe passed 150c
+        rig board passed 250c
+        rig cosmetic failed 600c
+      T3 pro, wiped, 2 carried: A resale 32000c
+        charger charge passed 5c
+        wiper wipe passed 150c
+        rig board passed 250c
+        rig cosmetic passed 600c
+      N1 pro, wiped: board out_of_time, may be A B salvage
+        charger charge passed 5c
+        wiper wipe passed 150c
+      """)
+  })
+}
+
+const dead_rig_report = `
+  {"graded": [], "unfinished": [
+    {"serial": "T1", "model": "kids", "waiting_for": "board", "reason": "station_faults",
+     "possible_grades": ["A", "B", "salvage"], "wiped": true, "carried_runs": 0, "runs": [
+      {"step": "charge", "station": "charger", "outcome": "passed", "cents": 5},
+      {"step": "wipe", "station": "wiper", "outcome": "passed", "cents": 150},
+      {"step": "board", "station": "rig", "outcome": "station_error", "cents": 250},
+      {"step": "board", "station": "rig", "outcome": "station_error", "cents": 250},
+      {"step": "board", "station": "rig", "outcome": "station_error", "cents": 250},
+      {"step": "board", "station": "rig", "outcome": "station_error", "cents": 250},
+      {"step": "board", "station": "rig", "outcome": "station_error", "cents": 250},
+      {"step": "board", "station": "rig", "outcome": "station_error", "cents": 250}
+    ]},
+    {"serial": "T2", "model": "kids", "waiting_for": "board", "reason": "station_faults",
+     "possible_grades": ["A", "B", "salvage"], "wiped": true, "carried_runs": 0, "runs": [
+      {"step": "charge", "station": "charger", "outcome": "passed", "cents": 5},
+      {"step": "wipe", "station": "wiper", "outcome": "passed", "cents": 150},
+      {"step": "board", "station": "rig", "outcome": "station_error", "cents": 250},
+      {"step": "board", "station": "rig", "outcome": "station_error", "cents": 250},
+      {"step": "board", "station": "rig", "outcome": "station_error", "cents": 250},
+      {"step": "board", "station": "rig", "outcome": "station_error", "cents": 250},
+      {"step": "board", "station": "rig", "outcome": "station_error", "cents": 250},
+      {"step": "board", "station": "rig", "outcome": "station_error", "cents": 250}
+    ]}
+  ], "stations_out_of_service": []}
+  `
+
+test "an empty pallet finishes the leftovers, whose faults start afresh" with scenarios {
+  with_files(carry_plan.replace("28800", "880"), "serial,model\n", rig_errors(1), () => {
+    expect_carried(dead_rig_report, speed: 500, exit_code: 1, """
+      T1 kids, wiped, 8 carried: B resale 2500c
+        charger charge passed 5c
+        wiper wipe passed 150c
+        rig board station_error 250c x7
+        rig board passed 250c
+        dropped cosmetic cannot_repay_cost
+      T2 kids, wiped, 8 carried: board out_of_time, may be A B salvage
+        charger charge passed 5c
+        wiper wipe passed 150c
+        rig board station_error 250c x6
+      """)
+  })
+}
+
+const old_report = `
+  {"graded": [
+    {"serial": "T1", "model": "kids", "grade": "B", "outlet": "resale", "value_cents": 2500,
+     "wiped": true, "runs": [
+      {"step": "charge", "station": "charger", "outcome": "passed", "cents": 5},
+      {"step": "wipe", "station": "wiper", "outcome": "passed", "cents": 150},
+      {"step": "sound", "station": "old-rig", "outcome": "passed", "cents": 30},
+      {"step": "board", "station": "old-rig", "outcome": "passed", "cents": 200}
+    ], "dropped": [{"step": "cosmetic", "reason": "cannot_repay_cost"}]}
+  ], "unfinished": [
+    {"serial": "T2", "model": "pro", "waiting_for": "cosmetic", "reason": "out_of_time",
+     "possible_grades": ["A", "B"], "wiped": true, "runs": [
+      {"step": "charge", "station": "charger", "outcome": "passed", "cents": 5},
+      {"step": "wipe", "station": "wiper", "outcome": "passed", "cents": 150},
+      {"step": "sound", "station": "old-rig", "outcome": "passed", "cents": 30},
+      {"step": "board", "station": "old-rig", "outcome": "passed", "cents": 200}
+    ]}
+  ], "stations_out_of_service": []}
+  `
+
+test "today's prices decide, even for a report from an older program and plan" with scenarios {
+  plan = carry_plan.replace(`"A": 32000`, `"A": 24500`).replace(`"A": 3000`, `"A": 3200`)
+  with_files(plan, "serial,model\nT1,kids\nT2,pro\n", "\{}", () => {
+    expect_carried(old_report, speed: 1000, exit_code: 0, """
+      T1 kids, wiped, 4 carried: A resale 3200c
+        charger charge passed 5c
+        wiper wipe passed 150c
+        old-rig sound passed 30c
+        old-rig board passed 200c
+        rig cosmetic passed 600c
+      T2 pro, wiped, 4 carried: B resale 24000c
+        charger charge passed 5c
+        wiper wipe passed 150c
+        old-rig sound passed 30c
+        old-rig board passed 200c
+        dropped cosmetic cannot_repay_cost
+      """)
+  })
+}
+
+const boastful_report = `
+  {"graded": [
+    {"serial": "T1", "model": "kids", "grade": "B", "outlet": "resale", "value_cents": 2500,
+     "wiped": true, "carried_runs": 0, "runs": [
+      {"step": "charge", "station": "charger", "outcome": "passed", "cents": 5},
+      {"step": "wipe", "station": "wiper", "outcome": "interrupted", "cents": 150}
+    ], "dropped": []},
+    {"serial": "T2", "model": "pro", "grade": "A", "outlet": "resale", "value_cents": 32000,
+     "wiped": true, "carried_runs": 2, "runs": [
+      {"step": "charge", "station": "charger", "outcome": "passed", "cents": 5},
+      {"step": "wipe", "station": "wiper", "outcome": "passed", "cents": 150},
+      {"step": "board", "station": "rig", "outcome": "failed", "cents": 250}
+    ], "dropped": []}
+  ], "unfinished": [], "stations_out_of_service": ["wiper"]}
+  `
+
+test "a grade or a wipe that the runs don't show isn't believed" with scenarios {
+  with_files(carry_plan, "serial,model\nT1,kids\nT2,pro\n", `{"defects": {"T1": ["wipe"]}}`, () => {
+    expect_carried(boastful_report, speed: 1000, exit_code: 0, """
+      T1 kids, not wiped, 2 carried: salvage parts 400c
+        charger charge passed 5c
+        wiper wipe interrupted 150c
+        wiper wipe failed 150c
+        dropped board cannot_change_grade
+        dropped cosmetic cannot_change_grade
+      T2 pro, wiped, 3 carried: salvage parts 3500c
+        charger charge passed 5c
+        wiper wipe passed 150c
+        rig board failed 250c
+        dropped cosmetic cannot_change_grade
+      """)
+  })
+}
+
+fn expect_refusal(pallet: Str, earlier: Str, message: Str) {
+  with_files(carry_plan, pallet, "\{}", () => {
+    write_file("earlier", earlier)
+    expect run_command("plan pallet script --carry-over earlier --speed 1000 --quiet")
+      == CommandResult { exit_code: 2, stderr: "grading-bench: earlier: {message}\n" }
+  })
+}
+
+test "a tablet that has changed its model is refused" with scenarios {
+  expect_refusal(
+    "serial,model\nT1,kids\nT2,kids\nT3,pro\n",
+    short_shift_report,
+    `"T2" is a "pro", but the pallet has it as a "kids"`,
+  )
+}
+
+test "a wipe that passed after it had failed is refused" with scenarios {
+  passed = `{"step": "wipe", "station": "wiper", "outcome": "passed", "cents": 150}`
+  failed = passed.replace("passed", "failed")
+
+  // Only T3's runs end with the wipe.
+  expect_refusal(
+    "serial,model\nN1,pro\n",
+    short_shift_report.replace("{passed}\n", "{failed}, {passed}"),
+    `"T3" has a run of "wipe" after its pass or failure`,
+  )
+}
+
+test "a report that was cut short is refused" with scenarios {
+  expect_refusal(
+    "serial,model\nT1,kids\n",
+    short_shift_report.cut_text(` "board"`).0,
+    "isn't a whole report: must be JSON, but ends too soon",
+  )
+}
+
+test "without the option, each row has a carried_runs of 0, between wiped and runs" with scenarios {
+  with_files(one_rig_plan, one_tablet, each(dead_rig, "\{}"), () => {
+    lines = run_command("plan pallet script").stdout.lines().map(line => line.trim()).join(" ")
+    expect lines.contains(`"wiped": true, "carried_runs": 0, "runs": [`)
   })
 }
