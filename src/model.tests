@@ -41,6 +41,7 @@ data Row {
   serial: Text,
   model: Model,
   wiped: Bool,
+  carried_runs: Size,
   runs: List<Try>,
   grade: Text?,
   outlet: Outlet?,
@@ -121,19 +122,20 @@ fn World.plan(self, shift_seconds: Int) -> Text {
   })
 }
 
-fn pallet(tablets: [Tablet]) -> Text {
+// A tablet's serial is its position in `tablets`.
+fn pallet(tablets: [Tablet], serials: [Int]) -> Text {
   var text = "serial,model\n"
-  for at, tablet in tablets { text.add("{at},{tablet.model}\n") }
+  for at in serials { text.add("{at},{tablets[at].model}\n") }
   text
 }
 
 data Script is Json { defects: Map<Text, List<Text>>, faults: List<ScriptedFault> }
 data ScriptedFault { station: Text, kind: Text, first_job: Int, last_job: Int? }
 
-fn script(tablets: [Tablet], breakdowns: [Breakdown]) -> Text {
+fn script(tablets: [Tablet], serials: [Int], breakdowns: [Breakdown]) -> Text {
   var defects = Map<Text, List<Text>>()
-  for at, tablet in tablets {
-    defects["{at}"] = Set.of(tablet.defects.map(defect => "{defect}")).keys()
+  for at in serials {
+    defects["{at}"] = Set.of(tablets[at].defects.map(defect => "{defect}")).keys()
   }
 
   faults = breakdowns.map(breakdown => ScriptedFault {
@@ -194,12 +196,15 @@ fn World.check_runs(self, row: Row, tablet: Tablet) {
   for at, run in row.runs {
     earlier = row.runs[..at]
     expect run.outcome != if tablet.defects.has(run.step) { "passed" } else { "failed" }
-    expect @stations()[number(run.station)].has(run.step) and run.cents == @cents(run.step)
     expect not is_settled(earlier, run.step)
     expect run.step is :charge or had(earlier, :charge, "passed")
+    expect run.step is :charge | :wipe or is_settled(earlier, :wipe)
+
+    // A carried run was judged by the plan of its own day.
+    if at < row.carried_runs { continue }
+    expect @stations()[number(run.station)].has(run.step) and run.cents == @cents(run.step)
 
     test = Test.from_name(run.step.name) else continue
-    expect is_settled(earlier, :wipe)
     if @is_mandatory[Int(test)] { continue }
     most = @most_added(row.model, earlier, run.step)
     expect most > 0 and @cents(run.step) <= most
@@ -251,17 +256,50 @@ fn World.check_unfinished(self, row: Row, calm: Row) {
   expect row.possible_grades.has(calm.grade else "")
 }
 
-fn work_shift(plan: Str, tablets: [Tablet], breakdowns: [Breakdown]) -> Listing {
+fn Listing.rows(self) -> List<Row> { @graded + @unfinished }
+
+fn Listing.row(self, serial: Str) -> Row? { @rows().filter(row => row.serial == serial).pop() }
+
+fn serials_of(rows: [Row]) -> List<Int> { rows.map(row => number(row.serial)) }
+
+fn read_listing(output: Str) -> Listing {
+  json.decode<Listing>(output) catch _ { panic("there's a report") }
+}
+
+// Returns the report of a shift whose pallet has the tablets in `listed`, and which carries over
+// the report `earlier`, if there is one.
+fn report_of(
+  plan: Str,
+  tablets: [Tablet],
+  listed: [Int],
+  breakdowns: [Breakdown],
+  earlier: Text?,
+) -> Text {
+  before = read_listing(earlier else `{"graded": [], "unfinished": []}`)
+  serials = serials_of(before.unfinished).filter(serial => not listed.has(serial)) + listed
   write_file("plan", plan)
-  write_file("pallet", pallet(tablets))
-  write_file("script", script(tablets, breakdowns))
-  ended = run_command("plan pallet script --quiet")
-  listing = json.decode<Listing>(ended.stdout) catch _ { panic("there's a report") }
+  write_file("pallet", pallet(tablets, listed))
+  write_file("script", script(tablets, serials, breakdowns))
+  write_file("earlier", earlier else "")
+  option = if earlier is none { "" } else { " --carry-over earlier" }
+  ended = run_command("plan pallet script --quiet{option}")
+  listing = read_listing(ended.stdout)
   expect ended.exit_code == if listing.unfinished.is_empty() { 0 } else { 1 }
 
-  serials = (listing.graded + listing.unfinished).map(row => number(row.serial))
-  expect serials.sorted() == List.filled_by(tablets.size, at => at)
-  listing
+  expect serials_of(listing.rows()).sorted() == serials.sorted()
+  for found in [serials_of(listing.graded), serials_of(listing.unfinished)] {
+    expect found == serials.filter(serial => found.has(serial))
+  }
+
+  for row in listing.rows() {
+    expect row.runs[..row.carried_runs] == (before.row(row.serial)?.runs else [])
+  }
+
+  ended.stdout
+}
+
+fn work_shift(plan: Str, tablets: [Tablet], breakdowns: [Breakdown]) -> Listing {
+  read_listing(report_of(plan, tablets, List.filled_by(tablets.size, at => at), breakdowns, none))
 }
 
 test "every report obeys the spec, and faults never change a grade" (
@@ -287,5 +325,68 @@ test "every report obeys the spec, and faults never change a grade" (
       world.check_runs(row, tablets[at])
       world.check_unfinished(row, calm.graded[at])
     }
+  })
+}
+
+// `is_listed` says which tablets are on the day's pallet.
+data Day { seconds: ShortShift, breakdowns: Breakdowns, is_listed: [Bool; 6] }
+
+fn Day.listed(self, tablets: [Tablet]) -> List<Int> {
+  List.filled_by(tablets.size, at => at).filter(at => @is_listed[at])
+}
+
+// `calm` is what a whole shift with no faults makes of the same tablets.
+fn World.check_day(self, tablets: [Tablet], listing: Listing, calm: Listing) {
+  expect calm.unfinished.is_empty()
+  for row in listing.rows() {
+    same = calm.row(row.serial) else panic("it's in both shifts")
+    @check_runs(row, tablets[number(row.serial)])
+    if row.grade is none {
+      @check_unfinished(row, same)
+    } else {
+      @check_graded(row)
+      expect row.grade == same.grade and row.route() == same.route()
+    }
+  }
+}
+
+test "several shifts give the grades that one long shift would" (
+  world: World,
+  tablets: Tablets,
+  days: [Day; 3],
+) with scenarios {
+  scenarios.run(main.main, autostart: false, () => {
+    long = work_shift(world.plan(28800), tablets, [])
+    var earlier: Text? = none
+    for day in days {
+      printed =
+        report_of(world.plan(day.seconds), tablets, day.listed(tablets), day.breakdowns, earlier)
+      world.check_day(tablets, read_listing(printed), long)
+      earlier = printed
+    }
+
+    // With an empty pallet and enough time, the leftovers are all finished.
+    last = read_listing(report_of(world.plan(28800), tablets, [], [], earlier))
+    world.check_day(tablets, last, long)
+    expect last.unfinished.is_empty()
+  })
+}
+
+test "after a change of plan, today's decides, and faults still never change a grade" (
+  worlds: [World; 2],
+  tablets: Tablets,
+  days: [Day; 2],
+) with scenarios {
+  scenarios.run(main.main, autostart: false, () => {
+    all = List.filled_by(tablets.size, at => at)
+    earlier = report_of(worlds[0].plan(days[0].seconds), tablets, all, days[0].breakdowns, none)
+
+    (world, day) = (worlds[1], days[1])
+    listed = day.listed(tablets)
+    calm = read_listing(report_of(world.plan(28800), tablets, listed, [], earlier))
+    rough =
+      read_listing(report_of(world.plan(day.seconds), tablets, listed, day.breakdowns, earlier))
+    world.check_day(tablets, calm, calm)
+    world.check_day(tablets, rough, calm)
   })
 }

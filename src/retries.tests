@@ -7,6 +7,7 @@ import ./grading { Grade, Rules, Step }
 import ./plan { Plan, Station }
 import ./progress
 import ./report
+import ./samples
 import ./shift { Stations }
 import ./unit { Unit }
 
@@ -21,7 +22,16 @@ type Machines = List<Machine> where 1 <= it.size <= 4
 
 // Each spell is that many faults and then a verdict. After its spells, a machine always works.
 data Machine { runs: [Bool; 3], hangs: Bool, spells: [FaultCount; 3] }
-data World { machines: Machines, minutes: [Minutes; 3], tablets: TabletCount, shift: ShiftMinutes }
+
+// Each tablet's charge faulted `carried_faults` times at the first machine, in an earlier shift.
+// Those don't count, so the model never looks at them.
+data World {
+  machines: Machines,
+  minutes: [Minutes; 3],
+  tablets: TabletCount,
+  shift: ShiftMinutes,
+  carried_faults: FaultCount,
+}
 
 fn Machine.faults_on(self, job: Int) -> Bool {
   var left = job
@@ -210,7 +220,8 @@ fn World.check_report(self, events: [Event], findings: report.Report) {
 fn World.check(self) {
   sim.set_max_delay(0ms)
   plan = @plan()
-  units = List.filled_by(@tablets, at => Unit.new("{at}", "m", plan.models["m"]))
+  carried = samples.runs("charge no_answer,".repeat(@carried_faults), station: "0")
+  units = List.filled_by(@tablets, at => Unit.new("{at}", "m", plan.models["m"], carried))
   opened = Clock.monotonic()
   with Diary = Events {}, progress.Backlog = progress.new_backlog() {
     done = with Stations = Bay { world: self, opened } { shift.work(plan, units, 1) }
@@ -239,5 +250,11 @@ test "so it does through long outages" {
     spells: [9, 20, 3],
   }
 
-  World { machines: [first, twin], minutes: [2, 1, 3], tablets: 7, shift: 600 }.check()
+  World {
+    machines: [first, twin],
+    minutes: [2, 1, 3],
+    tablets: 7,
+    shift: 600,
+    carried_faults: 0,
+  }.check()
 }
