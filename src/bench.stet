@@ -420,7 +420,7 @@ pub fn Bench.out_of_service(self) -> List<Text> {
   @posts.filter(post => not post.is_in_service()).map(post => copy post.station.name)
 }
 
-// Whether these are the tablets on the bench, in order.
+// Whether these are the tablets on the bench, in order, with the runs that they carried over.
 pub fn Bench.has_just(self, pallet: [Unit]) -> Bool {
   claim result == are_same_tablets(pallet, @units)
 
@@ -428,6 +428,7 @@ pub fn Bench.has_just(self, pallet: [Unit]) -> Bool {
     unit.serial == pallet[at].serial
       and unit.model == pallet[at].model
       and unit.rules == pallet[at].rules
+      and unit.runs[..unit.carried_runs] == pallet[at].runs[..pallet[at].carried_runs]
   }
 }
 

@@ -1,14 +1,25 @@
 // Reads an earlier shift's report, and puts its work together with today's pallet.
 import json
-import ./input { Name, refuse, refuse_repeats }
+import ./input { Name, are_distinct, refuse, refuse_repeats }
 import ./plan { Plan }
 import ./report { Report }
-import ./unit { Run, Unit }
+import ./unit { Run, Unit, are_in_order }
 
 // All that's believed of a row.
 data Row { serial: Str, model: Str, runs: [Run], is_unfinished: Bool }
 
+spec fn Row.says(self, serial: Str, model: Str, runs: [Run]) -> Bool {
+  @serial == serial and @model == model and @runs == runs
+}
+
 fn rows_of(earlier: Report) -> List<Row> {
+  claim result.size == earlier.graded.size + earlier.unfinished.size
+  claim every at, row in result { row.is_unfinished == (at >= earlier.graded.size) }
+  claim every at, row in earlier.graded { result[at].says(row.serial, row.model, row.runs) }
+  claim every at, row in earlier.unfinished {
+    result[earlier.graded.size + at].says(row.serial, row.model, row.runs)
+  }
+
   earlier.graded.map(row => Row {
     serial: row.serial,
     model: row.model,
@@ -23,12 +34,81 @@ fn rows_of(earlier: Report) -> List<Row> {
     })
 }
 
+spec fn is_listed(pallet: [Unit], serial: Str) -> Bool {
+  any unit in pallet { unit.serial == serial }
+}
+
+spec fn joining(rows: [Row], pallet: [Unit]) -> [Row] {
+  rows.filter(row => row.is_unfinished and not is_listed(pallet, row.serial))
+}
+
+// It's the row's tablet, and has just the row's runs, all of them carried.
+spec fn begins_with(unit: Unit, row: Row) -> Bool {
+  unit.serial == row.serial
+    and unit.model == row.model
+    and unit.runs == row.runs
+    and unit.carried_runs == row.runs.size
+}
+
+// Each row is one tablet, with the rules that today's plan has for its model.
+spec fn have_joined(units: [Unit], rows: [Row], plan: Plan) -> Bool {
+  units.size == rows.size and every at, unit in units {
+    begins_with(unit, rows[at]) and plan.models.get(unit.model) == unit.rules
+  }
+}
+
+// These are the pallet's tablets. One that has a row begins with it, and any other is unchanged.
+spec fn are_resumed(units: [Unit], rows: [Row], pallet: [Unit]) -> Bool {
+  units.size == pallet.size and every at, unit in units {
+    unit.serial == pallet[at].serial
+      and unit.model == pallet[at].model
+      and unit.rules == pallet[at].rules
+      and (every row in rows { row.serial != unit.serial or begins_with(unit, row) })
+      and (identical(unit, pallet[at]) or any row in rows { row.serial == unit.serial })
+  }
+}
+
+// No serial is there twice, and every row has runs that the bench could have made.
+spec fn are_credible(rows: [Row]) -> Bool {
+  are_distinct(rows.map(row => row.serial)) and every row in rows { are_in_order(row.runs) }
+}
+
+// The unfinished tablets that aren't on the pallet come first, and then the pallet's.
+spec fn are_lined_up(units: [Unit], rows: [Row], plan: Plan, pallet: [Unit]) -> Bool {
+  units.size >= pallet.size
+    and have_joined(units[..units.size - pallet.size], joining(rows, pallet), plan)
+    and are_resumed(units[units.size - pallet.size..], rows, pallet)
+}
+
 // Returns all of the shift's tablets.
 pub fn parse(text: [u8], plan: Plan, pallet: [Unit]) -> List<Unit> {
+  claim if succeeds {
+    any json.decode_strict<Report>(read, _, _) returned earlier {
+      read == text
+        and are_credible(rows_of(earlier))
+        and are_lined_up(result, rows_of(earlier), plan, pallet)
+    }
+  }
+
+  // No tablet is on the bench twice.
+  claim if succeeds and are_distinct(pallet.map(unit => unit.serial)) {
+    are_distinct(result.map(unit => unit.serial))
+  }
+
   earlier = json.decode_strict<Report>(text) catch e { refuse(describe_damage(text, e)) }
   rows = rows_of(earlier)
   check_rows(rows)
-  leftovers(rows, plan, pallet) + resumed(rows, pallet)
+  ahead = joined(leftovers(rows, pallet), plan)
+  listed = resumed(rows, pallet)
+  prove are_distinct(ahead.map(unit => unit.serial))
+  prove every unit in ahead { not is_listed(pallet, unit.serial) }
+  prove every unit in listed { is_listed(pallet, unit.serial) }
+  prove listed.map(unit => unit.serial) == pallet.map(unit => unit.serial)
+  prove every one in ahead {
+    every other in listed { one.serial != other.serial }
+  }
+
+  ahead + listed
 }
 
 fn describe_damage(text: [u8], e: json.Error) -> Text {
@@ -47,6 +127,8 @@ fn serial_at(text: [u8], path: Str) -> Text? {
 }
 
 fn check_rows(rows: [Row]) {
+  claim if succeeds { are_credible(rows) }
+
   refuse_repeats("the serial", rows.map(row => copy row.serial))
   for row in rows {
     if Name.of(row.serial) is none { refuse("\"{row.serial}\" can't be a serial") }
@@ -54,25 +136,54 @@ fn check_rows(rows: [Row]) {
   }
 }
 
-// The unfinished tablets that aren't on the pallet.
-fn leftovers(rows: [Row], plan: Plan, pallet: [Unit]) -> List<Unit> {
+// The rows of the unfinished tablets that aren't on the pallet.
+fn leftovers(rows: [Row], pallet: [Unit]) -> List<Row> {
+  claim result == joining(rows, pallet)
+  claim if are_credible(rows) { are_credible(result) }
+
   serials = Set.of(pallet.map(unit => copy unit.serial))
-  rows.filter(row => row.is_unfinished and not serials.has(row.serial)).map(row => {
+  prove every row in rows { serials.has(row.serial) == is_listed(pallet, row.serial) }
+  rows.filter(row => row.is_unfinished and not serials.has(row.serial))
+}
+
+fn joined(rows: [Row], plan: Plan) -> List<Unit> {
+  proved require are_credible(rows)
+
+  claim if succeeds { have_joined(result, rows, plan) }
+
+  var units = List<Unit>()
+  for at, row in rows {
+    invariant have_joined(units, rows[..at], plan)
+
     rules = plan.models.get(row.model)
       else refuse("\"{row.serial}\" is a \"{row.model}\", which has no values in the plan")
-    Unit.new(row.serial, row.model, rules, row.runs)
-  })
+    units.push(Unit.new(row.serial, row.model, rules, row.runs))
+  }
+
+  units
 }
 
 // The pallet's tablets, each with the runs in its row, if it has one.
 fn resumed(rows: [Row], pallet: [Unit]) -> List<Unit> {
+  proved require are_credible(rows)
+
+  claim if succeeds { are_resumed(result, rows, pallet) }
+
   by_serial: Map<Text, Row> = Map.of(rows, row => (copy row.serial, row))
-  pallet.map(unit => {
-    row = by_serial.get(unit.serial) else return copy unit
+  prove every row in rows { by_serial.get(row.serial) == row }
+  prove every serial, row in by_serial { row.serial == serial and rows.has(row) }
+  var units = copy pallet
+  for at, unit in pallet {
+    invariant units.size == pallet.size and are_resumed(units[..at], rows, pallet[..at])
+    invariant every later in at..units.size { identical(units[later], pallet[later]) }
+
+    row = by_serial.get(unit.serial) else continue
     if row.model != unit.model {
       refuse("\"{row.serial}\" is a \"{row.model}\", but the pallet has it as a \"{unit.model}\"")
     }
 
-    Unit.new(unit.serial, unit.model, unit.rules, row.runs)
-  })
+    units[at] = Unit.new(unit.serial, unit.model, unit.rules, row.runs)
+  }
+
+  units
 }

@@ -41,6 +41,22 @@ pub spec fn are_in_order(runs: [Run]) -> Bool {
   every at, run in runs { may_follow(runs[..at], run.step) }
 }
 
+spec fn verdicts_in(runs: [Run]) -> [MapEntry<Text, Verdict>] {
+  runs.filter(run => run.outcome is :passed | :failed).map(run => MapEntry {
+    key: run.step,
+    value: if run.outcome is :passed { Verdict.passed } else { Verdict.failed },
+  })
+}
+
+spec fn are_results_of(results: Results, runs: [Run]) -> Bool {
+  (every name, verdict in results {
+    any run in runs { run.step == name and verdict_of(run.outcome) == verdict }
+  })
+    and every run in runs {
+      if verdict_of(run.outcome) is some(verdict) { results.get(run.step) == verdict }
+    }
+}
+
 fn add_verdict(edit results: Results, run: Run) {
   if verdict_of(run.outcome) is some(verdict) { results[run.step] = verdict }
 }
@@ -50,7 +66,10 @@ pub fn find_misstep(runs: [Run]) -> Text? {
   claim (result is none) == are_in_order(runs)
 
   var results = Results()
-  for run in runs {
+  for at, run in runs {
+    invariant are_in_order(runs[..at]) and are_results_of(results, runs[..at])
+
+    prove (objection(results, run.step) is none) == may_follow(runs[..at], run.step)
     if objection(results, run.step) is some(why) { return "has a run of \"{run.step}\" {why}" }
     add_verdict(edit results, run)
   }
@@ -75,7 +94,7 @@ pub type Unit {
   // How many of those runs, from the first, were made in earlier shifts.
   pub readonly carried_runs: Size,
   pub readonly next: Decision,
-  // Its results at the start, and after each verdict since.
+  // Its results at the start of the shift, and after each verdict since.
   stages: ProofOnly<List<Results>>,
 }
   claim @carried_runs <= @runs.size
@@ -97,9 +116,11 @@ pub type Unit {
     if verdict_of(run.outcome) is some(verdict) { @results.get(run.step) == verdict }
   }
   claim are_in_order(@runs)
-  // It reached its results from none, by one verdict at a time on the step that they called for.
+  claim @results.entry_list() == verdicts_in(@runs)
+  // It reached its results from the carried ones, by one verdict at a time on the step that they
+  // called for.
   claim @stages.size > 0
-    and @stages[0].is_empty()
+    and @stages[0].entry_list() == verdicts_in(@runs[..@carried_runs])
     and identical(@stages[@stages.size - 1], @results)
   claim every at in 1..@stages.size {
     @rules.decide(@stages[at - 1]) is :run(step)
@@ -112,9 +133,12 @@ spec fn is_extended(was: Results, now: Results, step: Text, verdict: Verdict) ->
   now.entry_list() == was.entry_list() + [MapEntry { key: step, value: verdict }]
 }
 
-// Whether these are one tablet, graded by the same rules, whatever runs it has had.
+// Whether these are one tablet, with the same rules and carried runs, whatever it has had since.
 pub spec fn is_same_tablet(a: Unit, b: Unit) -> Bool {
-  a.serial == b.serial and a.model == b.model and a.rules == b.rules
+  a.serial == b.serial
+    and a.model == b.model
+    and a.rules == b.rules
+    and a.runs[..a.carried_runs] == b.runs[..b.carried_runs]
 }
 
 pub spec fn are_same_tablets(a: [Unit], b: [Unit]) -> Bool {
@@ -210,24 +234,68 @@ pub proof fn faults_never_change_a_grade(a: Unit, b: Unit) {
 
   claim if a.next is :award(one) and b.next is :award(other) { one == other }
 
-  stages_match(a, b, min(a.stages.size, b.stages.size) - 1)
+  maps_go_by_entries()
+  stages_match(a, b, 0, min(a.stages.size, b.stages.size) - 1)
 }
 
-proof fn stages_match(a: Unit, b: Unit, at: Int) {
-  require is_same_tablet(a, b) and are_consistent(a, b)
-  require 0 <= at < a.stages.size and at < b.stages.size
+// Take one tablet through several shifts on the same plan, each of which carries over the runs of
+// the one before, and through one long shift. If it's graded in both, it has the same grade.
+pub proof fn several_shifts_grade_like_one(shifts: [Unit], long: Unit) {
+  require shifts.size > 0 and is_same_tablet(shifts[0], long) and are_carried_on(shifts, long)
 
-  claim identical(a.stages[at], b.stages[at])
+  claim if shifts[shifts.size - 1].next is :award(one) and long.next is :award(other) {
+    one == other
+  }
+
+  if long.next is :award(_) { ends_at_a_stage(shifts, long, shifts.size - 1) }
+}
+
+// Each shift begins with the runs of the one before, and has the rules and defects of `long`.
+spec fn are_carried_on(shifts: [Unit], long: Unit) -> Bool {
+  every day, unit in shifts {
+    unit.rules == long.rules
+      and are_consistent(unit, long)
+      and (day == 0 or unit.runs[..unit.carried_runs] == shifts[day - 1].runs)
+  }
+}
+
+proof fn ends_at_a_stage(shifts: [Unit], long: Unit, day: Int) {
+  require 0 <= day < shifts.size
+    and is_same_tablet(shifts[0], long)
+    and are_carried_on(shifts, long)
+  require long.next is :award(_)
+
+  claim any stage in long.stages { identical(stage, shifts[day].results) }
+
+  maps_go_by_entries()
+  if day > 0 { ends_at_a_stage(shifts, long, day - 1) }
+  unit = shifts[day]
+  began = if day == 0 { long.stages[0] } else { shifts[day - 1].results }
+  prove began.entry_list() == unit.stages[0].entry_list()
+  prove identical(began, unit.stages[0])
+  prove any stage in long.stages { identical(stage, unit.stages[0]) }
+  if long.stages.find_where(stage => identical(stage, unit.stages[0])) is some(from) {
+    stages_match(unit, long, from, min(unit.stages.size, long.stages.size - from) - 1)
+  }
+}
+
+// If `a` began at `b`'s stage `from`, they went on together.
+proof fn stages_match(a: Unit, b: Unit, from: Int, at: Int) {
+  require a.rules == b.rules and are_consistent(a, b)
+  require 0 <= at < a.stages.size and 0 <= from and from + at < b.stages.size
+  require identical(a.stages[0], b.stages[from])
+
+  claim identical(a.stages[at], b.stages[from + at])
 
   maps_go_by_entries()
   if at > 0 {
-    stages_match(a, b, at - 1)
+    stages_match(a, b, from, at - 1)
 
     // Both had the same step next, and it gave them the same verdict.
     if a.rules.decide(a.stages[at - 1]) is :run(step) {
       prove a.results.has(step.name) and b.results.has(step.name)
       prove a.results.get(step.name) == b.results.get(step.name)
-      prove a.stages[at].entry_list() == b.stages[at].entry_list()
+      prove a.stages[at].entry_list() == b.stages[from + at].entry_list()
     }
   }
 }
