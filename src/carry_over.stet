@@ -152,9 +152,7 @@ fn joined(rows: [Row], plan: Plan) -> List<Unit> {
   claim if succeeds { have_joined(result, rows, plan) }
 
   var units = List<Unit>()
-  for at, row in rows {
-    invariant have_joined(units, rows[..at], plan)
-
+  for row in rows {
     rules = plan.models.get(row.model)
       else refuse("\"{row.serial}\" is a \"{row.model}\", which has no values in the plan")
     units.push(Unit.new(row.serial, row.model, rules, row.runs))

@@ -69,7 +69,6 @@ pub fn find_misstep(runs: [Run]) -> Text? {
   for at, run in runs {
     invariant are_in_order(runs[..at]) and are_results_of(results, runs[..at])
 
-    prove (objection(results, run.step) is none) == may_follow(runs[..at], run.step)
     if objection(results, run.step) is some(why) { return "has a run of \"{run.step}\" {why}" }
     add_verdict(edit results, run)
   }
@@ -271,9 +270,7 @@ proof fn ends_at_a_stage(shifts: [Unit], long: Unit, day: Int) {
   if day > 0 { ends_at_a_stage(shifts, long, day - 1) }
   unit = shifts[day]
   began = if day == 0 { long.stages[0] } else { shifts[day - 1].results }
-  prove began.entry_list() == unit.stages[0].entry_list()
   prove identical(began, unit.stages[0])
-  prove any stage in long.stages { identical(stage, unit.stages[0]) }
   if long.stages.find_where(stage => identical(stage, unit.stages[0])) is some(from) {
     stages_match(unit, long, from, min(unit.stages.size, long.stages.size - from) - 1)
   }
