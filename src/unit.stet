@@ -207,6 +207,14 @@ pub fn Unit.record(edit self, station: Str, outcome: Outcome) {
 
 // How many times this station has faulted in this shift on the step that the tablet is waiting for.
 pub fn Unit.faults_at(self, station: Str) -> Int {
+  claim if @next is :run(step) {
+    result == @runs[@carried_runs..].count(run => {
+      run.step == step.name
+        and run.station == station
+        and run.outcome is :station_error | :no_answer
+    })
+  }
+
   step = @next_step() else return 0
   @runs[@carried_runs..].count(
     run => run.step == step.name and run.station == station and run.outcome.is_fault()
