@@ -1,3 +1,5 @@
+import ./bench { Bench }
+import ./grading { Cents }
 import ./input { Invalid }
 import ./pallet
 import ./report { Graded, Unfinished }
@@ -73,6 +75,19 @@ test "only the runs are believed" {
 test "a report from before there were carried runs will do" {
   earlier = printed([graded("a", wiped)], [unfinished("b", wiped)])
   expect carry(earlier.replace(`"carried_runs": 1,`, ""), "a") == "b 2 battery, a 2 battery"
+}
+
+test "any name or cost that can be printed is read back" (
+  serial: Name,
+  station: Text,
+  cents: Cents,
+) {
+  plan = example_plan()
+  runs = [Run { step: "charge", station, outcome: :passed, cents }]
+  tablet = Unit.new(serial, "slate-pro", plan.models["slate-pro"], runs)
+  earlier = report.of(plan, Bench.new(plan, [tablet]), was_stopped: false).to_json()
+  [leftover] = parse(earlier, plan, []) else panic("it's unfinished")
+  expect leftover.serial == serial and leftover.runs == tablet.runs
 }
 
 test "a report that's cut short anywhere is refused" {
