@@ -43,7 +43,27 @@ ten minutes, until one gives a result or twelve have faulted. [NOTES.md](NOTES.m
 - `unfinished` has each other tablet's runs, the step that it's waiting for, and why: `station_faults`,
   `out_of_time` or `stopped`. Its `possible_grades` are those that no failure has ruled out, and that
   are worth at least as much as the best that it has earned.
+- Each row's `carried_runs` says how many of its runs, from the first, came from an earlier shift.
 - `stations_out_of_service` names the stations that are out of service when the shift ends.
+
+## Carrying a shift over
+`--carry-over REPORT` takes an earlier shift's report, so that no step that has passed or failed is paid
+for again. Here a shift of one hour leaves some tablets unfinished, and the next one finishes them:
+
+    sed 's/28800/3600/' example/plan.json > /tmp/short.json
+    tmp/main /tmp/short.json example/pallet.csv example/stand-ins.json --speed 3600 > /tmp/monday.json
+    tmp/main example/plan.json example/pallet.csv example/stand-ins.json --speed 3600 \
+      --carry-over /tmp/monday.json > /tmp/tuesday.json
+
+Send the new report to a new file. The shell would empty the old one before it was read.
+
+- A tablet on the pallet that's in the report begins with its runs. The report's other unfinished tablets
+  go ahead of the pallet's, and its other graded ones have left. So you can resume the same pallet, begin a
+  new one, or finish the leftovers with one that has only the line `serial,model`.
+- **Carried runs are believed as written.** Runs in an order that the bench couldn't have made are refused,
+  but a failed wipe that someone has edited into a pass can clear a tablet for resale.
+- Nothing else in the report is believed. Today's plan decides the grades, and the tests still worth running.
+- Faults start afresh. The progress and the summary's cost cover only this shift's runs.
 
 ## What's proved
 These hold for a plan and a pallet of any size, in a run that doesn't crash.
@@ -52,29 +72,38 @@ These hold for a plan and a pallet of any size, in a run that doesn't crash.
 - Each grade has the outlet, the required steps, their costs and the value that the plan gives it, and
   the mandatory tests are the ones that it marks. No two stations share a name.
 - Each row of the pallet is one tablet, graded by its own model's values, and no serial is repeated.
-- The bench begins with all of those tablets, and never adds, drops or swaps one.
+- With `--carry-over`, the report's unfinished tablets that aren't on the pallet come first, in its order,
+  with today's values. No others are added, and none is there twice. A tablet that's in the report begins
+  with just its row's runs, and any other with none.
+- A report is refused if it repeats a serial, gives a tablet another model than the pallet does, has a
+  joining tablet with no values, or has any row whose runs are in an order that the bench couldn't have made.
+- The bench begins with all of those tablets, and never adds, drops or swaps one, or changes a carried run.
 - The report lists each tablet on the bench once, as graded or as unfinished. A row has all of its
-  tablet's runs, and is `wiped` just when they show a passed wipe. A graded row has its grade's outlet
-  and value. The JSON that's printed is that report.
+  tablet's runs, with the carried ones first and counted, and is `wiped` just when they show a passed wipe.
+  A graded row has its grade's outlet and value. The JSON that's printed is that report.
 - An unfinished row's possible grades are just those described above, in the plan's order. Its reason is
   `station_faults` just when each station for its step is out of service or has faulted on that step
-  three times or more, even if the shift was stopped. Counting those faults is only tested.
+  three times or more in this shift, even if the shift was stopped.
 - The program doesn't stop catching signals until it has printed the report, or failed to. Which signals
   it catches is only tested.
 
 **Grades**
 - A tablet that's reported for resale has a passed wipe among its runs, and every graded tablet has a
-  passed run of each step that its grade requires.
+  passed run of each step that today's plan requires for its grade.
 - A station's task runs the job that the bench gave it, and reports a pass or a failure only if the
   station answered so. The bench records just that, on the tablet in that station. Nothing else can
-  record a run.
+  add a run to those that a tablet began with.
 - A tablet gets the most valuable grade that it has earned. Unless it won't charge, it isn't graded
   before its mandatory steps, or while a better grade could repay the tests that it still needs.
-- Faults never change a grade. If a tablet is graded in two shifts on the same plan, and no step
-  passed in one and failed in the other, it has the same grade in both, whatever faults either had.
+- Faults never change a grade. If a tablet is graded in two shifts on the same plan, from the same
+  carried runs or none, and no step passed in one and failed in the other, it has the same grade in both,
+  whatever faults either had.
+- A tablet that's graded over several shifts on the same plan, each of which begins with the runs of the
+  last, has the grade that one long shift gives it, if no step passed in one and failed in the other.
 
 **Stations**
 - A tablet gets no other step until it has been charged, and no test until its wipe has passed or failed.
+  No step is run after it has passed or failed, today or in a carried run.
 - A station is handed only a step that it can run, and that its tablet's results call for. If that's
   an optional test, then some grade that's still possible requires it, and is worth more, by at least
   the test's cost, than any grade that the tablet has earned or would earn by that grade's other tests.
@@ -85,8 +114,9 @@ These hold for a plan and a pallet of any size, in a run that doesn't crash.
   the rules on faults allow. The bench is done just when no station has a tablet, and none could get
   one, now or after any wait. An idle station is never told to sleep past its next chance. That the
   code's rules on faults are those in NOTES.md is only tested, apart from the two points below.
-- A station is never handed a tablet's step that it has faulted on six times, or any job within ten
-  minutes of a fault that left it out of service. That the bench is told the right time is only tested.
+- A station is never handed a tablet's step that it has faulted on six times in this shift, or any job
+  within ten minutes of a fault that left it out of service. That the bench is told the right time is
+  only tested.
 - Stations never each leave a tablet to the other. While one for its step is in service and has faulted
   on it fewer than three times, the rules on faults let some station take it at once.
 
@@ -94,13 +124,15 @@ These hold for a plan and a pallet of any size, in a run that doesn't crash.
 - A proof can't follow the bench while the stations' tasks share it, so the bench's steps and a task's
   calls are proved separately. Two things that join them are **checked at run time**, and end the
   program without a report if they fail: that a station is free before it gets a job, and that the shift
-  ends with the tablets that it began with.
-- A station is believed. One that reports a wipe that it didn't do can't be caught, and one that's still
-  working after the bench has given up on it may overlap with its tablet's next job.
-- Stet's JSON and CSV readers are trusted, and the proof about faults uses its model of a Map.
+  ends with the tablets and the carried runs that it began with.
+- A carried run is believed, and so is a station. One that reports a wipe that it didn't do can't be
+  caught, and one that's still working after the bench has given up on it may overlap with its tablet's
+  next job.
+- Stet's JSON and CSV readers are trusted, and the proofs that compare shifts use its model of a Map.
 
 ## What's only tested
 - Opening the files, that valid input is accepted, the other refusals, and the steps' times.
+- That a printed report, old or new, can be read back, and that every station begins in service.
 - That each station has one task, that idle ones are woken, that the program doesn't crash, and that
   the shift ends. These are tried with tasks in any order, and calls that are lost or late.
 - That a shift with enough time and no faults grades every tablet.
@@ -111,6 +143,8 @@ These hold for a plan and a pallet of any size, in a run that doesn't crash.
 
 A separate model of the spec judges the reports of generated shifts, with and without faults. They
 have up to six tablets of two models, grades for every outlet that may require any step, and shifts
-that end early. A second model, of the rules on faults, judges when each job begins and when the shift
+that end early. It also judges up to four shifts in a row, with different pallets, and a change of plan
+between two. A second model, of the rules on faults, judges when each job begins and when the shift
 ends, with up to four faulty stations. The built program is tested on 20,000 tablets and 60 stations,
-which takes about two seconds.
+which takes about two seconds, and on carrying as many over. By hand, carrying over a report of 1.3 GB,
+with 1.1 million tablets, took 19 seconds and 5.3 GB of memory.
