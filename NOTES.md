@@ -1,9 +1,11 @@
 # Notes
 
 ## Open questions about the spec
-- Should the script be allowed to give defects to a graded tablet that has left? It's refused today, like
-  any serial that isn't on the pallet. So to finish the leftovers with an empty pallet, the first shift's
-  script has to be cut down to them.
+- Who pays for a try that faults or is interrupted? The ticket on spending limits counts all of a row's runs
+  as spending. But then one fault could put a grade out of reach, against SPEC.md and rule 3, and so could
+  stopping a shift, against rule 11. So those tries don't count toward the limit, and the cents in a row that
+  has them can add up to more than it. If the limit has to cover them too, should such a tablet get the lower
+  grade, or stay unfinished until the limit is raised?
 
 ## Rules that must always hold
 1. No tablet is cleared for resale unless its row's runs show a passed wipe, and a pass on every test that
@@ -14,7 +16,7 @@
    it would have had without the fault, or is listed as unfinished. Across shifts, this compares shifts
    on the same plan.
 4. No tablet is undersold: it gets the most valuable grade that it has earned, and testing doesn't
-   stop while a better grade could still repay its tests.
+   stop while a better grade both fits its spending limit and could repay its tests.
 5. Every tablet on the pallet is in the report exactly once, however the shift ends. Its row has all
    of its runs, as the stations answered them, and the value of its grade.
 6. A station holds one tablet at a time, and a tablet is in one station at a time.
@@ -26,6 +28,7 @@
 11. With the same plan and defects, a tablet that's graded over several shifts gets the grade that one
     long shift would give it. No step that has passed or failed is run again.
 12. No carried run is lost or changed, and no unfinished tablet is left behind.
+13. An optional test starts only for a grade that fits the tablet's spending limit.
 
 ## Other rules
 ### Grades and tests
@@ -34,19 +37,30 @@
   in the plan's order.
 - Every diagnostic test that the plan doesn't mark as mandatory is optional. Charging and wiping are
   always tried, whatever they cost.
-- The bench goes after a grade only if the gain covers all the tests that the grade still needs.
+- The bench goes after a grade only if it fits, and the gain covers all the tests that it still needs.
 - Each try is judged alone against what it could add, and what's already spent is ignored. Every try is
   counted in the shift's cost, so with faults a test can cost more in all than it adds.
 - A tablet that couldn't be wiped may go to repair or parts, with `"wiped": false`. A plan can have any
   grade but its last resort require the wipe.
 - A test that would exactly break even is run. One that can't lead to a grade worth more than the
   tablet has earned isn't, even if it's free.
-- The bench aims for the grade with the most value left after its remaining tests. Of those tests, it
-  runs the one that the most worthwhile grades require, and of equals the cheapest.
+- Of the grades that it may go after, the bench aims for the one with the most value left after its remaining
+  tests. Of those tests, it runs the one that the most of those grades require, and of equals the cheapest.
 - A tablet waits for its next test even if a station for another is free.
 - Of two earned grades with the same value, the first in the plan is given.
 - A tablet that won't charge gets no other step. One that fails its wipe is still tested for the grades
   that don't need it. A failed step is never repeated.
+
+### The spending limit
+- A tablet's spending is the cents of the runs in its row that passed or failed. Carried ones count at what
+  was paid then, even for a test that today's plan lacks. It has the limit less that left, or 0 if it's over.
+- A grade fits if the tests that it still needs cost no more than what's left. So one that needs only free
+  tests always fits. One that doesn't fit plays no part in choosing the next test, but is still possible.
+- Charging, wiping and mandatory tests run whatever is left, and count as spending.
+- A dropped test is `over_limit` if any better grade that requires it is possible and would repay its
+  remaining tests, but doesn't fit. Only `would_not_charge` comes before that.
+- Today's limit decides. A lower one never takes away a grade that carried runs have earned.
+- A limit is a whole number of cents, from 0 up. `null` is the same as leaving it out.
 
 ### Stations and faults
 Minutes are shift time, and count from the end of the fault.
@@ -90,6 +104,8 @@ Minutes are shift time, and count from the end of the fault.
   that no pallet could have, a run of a step after its pass or failure, another step before a passed
   charge, or a test before the wipe's pass or failure.
 - An empty pallet still needs its line of column names.
+- The script may give defects to any tablet in the report, even one that has left. They still have to be
+  steps in today's plan. A serial that's neither there nor on the pallet is refused.
 
 ### The command
 - The stations are always stand-ins. No real ones will be connected.
