@@ -80,19 +80,22 @@ spec fn are_lined_up(units: [Unit], rows: [Row], plan: Plan, pallet: [Unit]) -> 
     and are_resumed(units[units.size - pallet.size..], rows, pallet)
 }
 
-// Returns all of the shift's tablets.
-pub fn parse(text: [u8], plan: Plan, pallet: [Unit]) -> List<Unit> {
+// All of the shift's tablets, and the serials in the report, even of tablets that have left.
+pub data Intake { units: List<Unit>, reported: List<Text> }
+
+pub fn parse(text: [u8], plan: Plan, pallet: [Unit]) -> Intake {
   claim if succeeds {
     any json.decode_strict<Report>(read, _, _) returned earlier {
       read == text
         and are_credible(rows_of(earlier))
-        and are_lined_up(result, rows_of(earlier), plan, pallet)
+        and are_lined_up(result.units, rows_of(earlier), plan, pallet)
+        and result.reported == rows_of(earlier).map(row => row.serial)
     }
   }
 
   // No tablet is on the bench twice.
   claim if succeeds and are_distinct(pallet.map(unit => unit.serial)) {
-    are_distinct(result.map(unit => unit.serial))
+    are_distinct(result.units.map(unit => unit.serial))
   }
 
   earlier = json.decode_strict<Report>(text) catch e { refuse(describe_damage(text, e)) }
@@ -108,7 +111,7 @@ pub fn parse(text: [u8], plan: Plan, pallet: [Unit]) -> List<Unit> {
     every other in listed { one.serial != other.serial }
   }
 
-  ahead + listed
+  Intake { units: ahead + listed, reported: rows.map(row => copy row.serial) }
 }
 
 fn describe_damage(text: [u8], e: json.Error) -> Text {

@@ -40,7 +40,7 @@ fn printed(graded_rows: [Graded], unfinished_rows: [Unfinished]) -> Text {
 // Each of the shift's tablets, with its count of carried runs and its next step. Or the complaint.
 fn carry(earlier: Str, serials: Str = "") -> Text {
   listed = "serial,model\n" + serials.words().map(serial => "{serial},slate-pro\n").join("")
-  units = parse(
+  intake = parse(
     earlier,
     example_plan(),
     pallet.parse(listed, example_plan()),
@@ -48,7 +48,7 @@ fn carry(earlier: Str, serials: Str = "") -> Text {
     return invalid.message
   }
 
-  units
+  intake.units
     .map(unit => "{unit.serial} {unit.carried_runs} {unit.next_step()?.name else "graded"}")
     .join(", ")
 }
@@ -86,7 +86,7 @@ test "any name or cost that can be printed is read back" (
   runs = [Run { step: "charge", station, outcome: :passed, cents }]
   tablet = Unit.new(serial, "slate-pro", plan.models["slate-pro"], runs)
   earlier = report.of(plan, Bench.new(plan, [tablet]), was_stopped: false).to_json()
-  [leftover] = parse(earlier, plan, []) else panic("it's unfinished")
+  [leftover] = parse(earlier, plan, []).units else panic("it's unfinished")
   expect leftover.serial == serial and leftover.runs == tablet.runs
 }
 

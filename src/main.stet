@@ -68,7 +68,7 @@ fn run(options: Options) -> u8 {
     if options.carry_over is none {
       last pallet.parse returned listed and identical(units, listed)
     } else {
-      last carry_over.parse returned joined and identical(units, joined)
+      last carry_over.parse returned joined and identical(units, joined.units)
     }
   }
 
@@ -84,11 +84,15 @@ fn run(options: Options) -> u8 {
 
   the_plan = load(options.plan, text => plan.parse(text))
   var units = load(options.pallet, text => pallet.parse(text, the_plan))
+  var serials = Set.of(units.map(unit => copy unit.serial))
   if options.carry_over is some(earlier) {
-    units = load(earlier, text => carry_over.parse(text, the_plan, units))
+    intake = load(earlier, text => carry_over.parse(text, the_plan, units))
+    serials.extend(intake.reported)
+    units = intake.units
   }
 
-  stations = load(options.stand_ins, text => stand_ins.parse(text, the_plan, units, options.speed))
+  stations =
+    load(options.stand_ins, text => stand_ins.parse(text, the_plan, serials, options.speed))
 
   ((findings, exit_code), received) = sockets.until_signal([:int, :term, :hup], forever, () => {
     // A signal ends the shift early, and what's been found so far is still reported.

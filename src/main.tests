@@ -171,15 +171,27 @@ test "a shift that's stopped loses nothing that was carried over" with scenarios
   })
 }
 
-test "a report that can't be read is refused, and so are defects for a tablet that has left"
-    with scenarios {
+test "a report that can't be read is refused" with scenarios {
   with_example(() => {
     expect run_command("{inputs} --carry-over nowhere")
       == refusal("nowhere: no such file or folder")
+  })
+}
 
+test "the script may give defects to a tablet that has left, but not to an unknown one"
+    with scenarios {
+  with_example(() => {
     write_file("earlier", run_command(inputs).stdout)
     write_file("pallet", "serial,model\n")
+    ended = run_command("{inputs} --carry-over earlier")
+    expect ended.exit_code == 0 and read_report(ended.stdout).graded.is_empty()
+
+    write_file("script", `{"defects": {"P-1009": ["wipe"]}}`)
     expect run_command("{inputs} --carry-over earlier")
-      == refusal(`script: "P-1002" has defects, but isn't on the pallet`)
+      == refusal(`script: "P-1009" has defects, but isn't on the pallet`)
+
+    write_file("script", `{"defects": {"P-1002": ["wip"]}}`)
+    expect run_command("{inputs} --carry-over earlier")
+      == refusal(`script: the tablet "P-1002" lists "wip", which isn't a step in the plan`)
   })
 }

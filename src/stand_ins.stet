@@ -5,7 +5,6 @@ import ./bench { Job }
 import ./input { refuse }
 import ./plan { Plan }
 import ./shift { Speed, Stations }
-import ./unit { Unit }
 
 // `defects` gives the steps that a tablet fails, by its serial.
 data Script is Json { defects: Map<Text, List<Text>> = Map(), faults: List<Fault> = [] }
@@ -23,10 +22,10 @@ fn Fault.hits(self, job: Job) -> Bool {
 
 pub type StandIns { script: Script, speed: Speed }
 
-// A misspelled name is refused, since it would otherwise make a broken tablet pass.
-pub fn parse(text: [u8], plan: Plan, units: [Unit], speed: Speed) -> StandIns {
+// A misspelled name is refused, since it would otherwise make a broken tablet pass. `serials` is
+// those on the pallet or in the carried report.
+pub fn parse(text: [u8], plan: Plan, serials: Set<Text>, speed: Speed) -> StandIns {
   script = json.decode_strict<Script>(text) catch e { refuse("{e}") }
-  serials = Set.of(units.map(unit => copy unit.serial))
   for serial, steps in script.defects {
     if not serials.has(serial) { refuse("\"{serial}\" has defects, but isn't on the pallet") }
     plan.check_step_names("the tablet \"{serial}\"", steps)

@@ -1,10 +1,10 @@
 import sim
 import tasks
 import ./input { Invalid }
-import ./samples { example_plan, tablets }
+import ./samples { example_plan }
 
 fn stand_ins(script: Str, speed: Speed = 1) -> StandIns {
-  parse(script, example_plan(), tablets(2), speed)
+  parse(script, example_plan(), Set.of(["T1", "T2"]), speed)
 }
 
 fn wipe(station: Str, number: Int, serial: Str) -> Stations.run {
