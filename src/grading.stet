@@ -22,7 +22,7 @@ pub type Verdict = passed | failed
 pub type Results = Map<Text, Verdict>
 
 // How one model of tablet is graded. Every tablet gets the mandatory steps, in their order.
-pub data Rules { mandatory: List<Step>, grades: List<Grade> }
+pub data Rules { mandatory: List<Step>, grades: List<Grade>, spending_limit: Cents? = none }
   where mandatory.size >= 2 and mandatory[0].name == charge and mandatory[1].name == wipe,
     grades.any(grade => grade.is_last_resort())
 
@@ -81,20 +81,31 @@ pub spec fn cost_to_reach(grade: Grade, results: Results) -> Int {
   grade.requires.filter(step => not results.has(step.name)).sum(step => step.cents)
 }
 
-// Whether this test is on the way to a grade that no other beats, once their tests are paid for.
-spec fn leads_to_best_net(rules: Rules, results: Results, step: Step) -> Bool {
+// Whether the tests that a grade still needs cost no more than what's left of the limit.
+pub spec fn fits(rules: Rules, grade: Grade, results: Results, spent: Int) -> Bool {
+  limit = rules.spending_limit else return true
+  cost_to_reach(grade, results) <= max(limit - spent, 0)
+}
+
+// Whether this test is on the way to a grade that fits, and that no other that fits would beat once
+// their tests were paid for.
+spec fn leads_to_best_net(rules: Rules, results: Results, spent: Int, step: Step) -> Bool {
   any goal in rules.grades {
-    goal.requires.has(step) and goal.is_possible(results) and every other in rules.grades {
-      if other.is_possible(results) {
-        other.cents - cost_to_reach(other, results) <= goal.cents - cost_to_reach(goal, results)
+    goal.requires.has(step)
+      and goal.is_possible(results)
+      and fits(rules, goal, results, spent)
+      and every other in rules.grades {
+        if other.is_possible(results) and fits(rules, other, results, spent) {
+          other.cents - cost_to_reach(other, results) <= goal.cents - cost_to_reach(goal, results)
+        }
       }
-    }
   }
 }
 
-// This depends on nothing but the results, and so not on which stations are free or working. If it
-// did, a fault could change the order of the tests, and with it which ones repay their cost.
-pub fn Rules.decide(self, results: Results) -> Decision {
+// This depends on nothing but the results and what was spent on them, and so not on which stations
+// are free or working. If it did, a fault could change the order of the tests, and with it which
+// ones repay their cost.
+pub fn Rules.decide(self, results: Results, spent: i128) -> Decision {
   // No grade is given without a pass on all that it requires, or for resale without a wipe.
   claim if result is :award(grade) {
     @grades.has(grade)
@@ -107,9 +118,9 @@ pub fn Rules.decide(self, results: Results) -> Decision {
     not results.has(step.name) and (@mandatory.has(step) or could_repay(self, results, step))
   }
 
-  // An optional test is run only for the grade that would leave the most after all of its tests.
+  // An optional test is run only for a grade that fits, and of those the one that nets the most.
   claim if result is :run(step) {
-    @mandatory.has(step) or leads_to_best_net(self, results, step)
+    @mandatory.has(step) or leads_to_best_net(self, results, spent, step)
   }
 
   // Charging comes first, and nothing follows unless it passed. The wipe comes before any test.
@@ -127,7 +138,9 @@ pub fn Rules.decide(self, results: Results) -> Decision {
 
   claim if result is :award(grade) and results.get(charge) != :failed {
     (every step in @mandatory { results.has(step.name) }) and every other in @grades {
-      if other.is_possible(results) and other.cents > grade.cents {
+      if other.is_possible(results)
+          and other.cents > grade.cents
+          and fits(self, other, results, spent) {
         cost_to_reach(other, results) > other.cents - grade.cents
       }
     }
@@ -137,7 +150,10 @@ pub fn Rules.decide(self, results: Results) -> Decision {
   if is_dead(results) { return :award(held) }
   if @mandatory.first_where(step => not results.has(step.name)) is some(step) { return :run(step) }
 
-  prospects = @grades.filter(grade => grade.is_worth_testing_for(results, held))
+  prospects = @grades.filter(grade => {
+    grade.is_worth_testing_for(results, held) and @can_afford(grade, results, spent)
+  })
+
   goal = prospects.max_by(grade => grade.net_cents(results)) else return :award(held)
   :run(most_telling(goal.untested(results), prospects))
 }
@@ -146,11 +162,24 @@ fn Grade.untested(self, results: Results) -> List<Step> {
   @requires.filter(step => not results.has(step.name))
 }
 
+fn Grade.untested_cents(self, results: Results) -> i128 {
+  claim result == cost_to_reach(self, results)
+
+  @untested(results).sum(step => i128(step.cents))
+}
+
+fn Rules.can_afford(self, grade: Grade, results: Results, spent: i128) -> Bool {
+  claim result == fits(self, grade, results, spent)
+
+  limit = @spending_limit else return true
+  grade.untested_cents(results) <= max(limit - spent, 0)
+}
+
 // The grade's value, less the tests that it still needs. What's already spent doesn't count.
 fn Grade.net_cents(self, results: Results) -> i128 {
   claim result == @cents - cost_to_reach(self, results)
 
-  @cents - @untested(results).sum(step => i128(step.cents))
+  @cents - @untested_cents(results)
 }
 
 fn Grade.is_worth_testing_for(self, results: Results, held: Grade) -> Bool {
@@ -186,8 +215,12 @@ spec fn is_reached_without(step: Step, goal: Grade, other: Grade, results: Resul
 
 // The harm that the rules on costs are there to prevent. A test gets no credit for what the other
 // tests would add without it, so one of 500 cents isn't run to lift a tablet from 990 to 1,000.
-pub proof fn a_test_never_costs_more_than_it_could_add(rules: Rules, results: Results) {
-  claim if rules.decide(results) is :run(step) and not rules.mandatory.has(step) {
+pub proof fn a_test_never_costs_more_than_it_could_add(
+  rules: Rules,
+  results: Results,
+  spent: i128,
+) {
+  claim if rules.decide(results, spent) is :run(step) and not rules.mandatory.has(step) {
     any goal in rules.grades {
       goal.requires.has(step) and goal.is_possible(results) and every other in rules.grades {
         if is_reached_without(step, goal, other, results) { step.cents <= goal.cents - other.cents }
@@ -195,7 +228,7 @@ pub proof fn a_test_never_costs_more_than_it_could_add(rules: Rules, results: Re
     }
   }
 
-  if rules.decide(results) is :run(step) {
+  if rules.decide(results, spent) is :run(step) {
     prove every goal in rules.grades {
       every other in rules.grades {
         if goal.requires.has(step) and is_reached_without(step, goal, other, results) {

@@ -1,4 +1,4 @@
-import ./samples { results, rules }
+import ./samples { limited, results, rules }
 
 fn earned(passed: Str, failed: Str) -> Text { rules().best_earned(results(passed, failed)).name }
 
@@ -32,12 +32,13 @@ test "grades are ranked by value, and a tie goes to the first" {
 
 // Follows the decisions for a tablet that fails these steps, and lists them, with the grade last.
 fn route(model: Rules, defects: Str) -> Text {
-  var verdicts = Results(), steps = ""
+  var verdicts = Results(), spent: i128 = 0, steps = ""
   loop {
-    match model.decide(verdicts) {
+    match model.decide(verdicts, spent) {
       :award(grade) => return "{steps}-> {grade.name}"
       :run(step) => {
         steps.add("{step.name} ")
+        spent += step.cents
         verdicts[step.name] = if defects.words().has(step.name) { :failed } else { :passed }
       }
     }
@@ -83,13 +84,41 @@ test "costs that add up to more than an Int are still compared exactly" {
   expect route(Rules { ..model, grades: model.grades + [dear] }, "") == "charge wipe -> parts"
 }
 
+test "a grade may use up the limit, but not go a cent over it" {
+  expect route(limited(360), "") == "charge wipe screen camera -> A"
+  expect route(limited(359), "") == "charge wipe screen -> B"
+  expect route(limited(260), "") == "charge wipe screen -> B"
+  expect route(limited(259), "") == "charge wipe -> parts"
+}
+
+test "a failed test uses up the limit too" {
+  expect route(limited(560), "screen") == "charge wipe screen board -> repair"
+  expect route(limited(559), "screen") == "charge wipe screen -> parts"
+}
+
+test "mandatory steps and free tests are run even when nothing is left" {
+  seen = Grade { name: "seen", outlet: :repair, requires: [samples.step("look", 0)], cents: 501 }
+  model = limited(0)
+  mandatory = model.mandatory + [samples.step("battery", 40)]
+  expect route(Rules { ..model, mandatory, grades: model.grades + [seen] }, "")
+    == "charge wipe battery look -> seen"
+}
+
+test "a grade that doesn't fit has no say in the order of the tests" {
+  // With B's vote the screen goes first, and without it the camera, which is cheaper.
+  var model = limited(each(360, 1260))
+  model.grades[1].requires.push(samples.step("case", 1000))
+  order = if model.spending_limit == 1260 { "screen camera" } else { "camera screen" }
+  expect route(model, "") == "charge wipe {order} -> A"
+}
+
 type Value = Int where 0 <= it <= 1500
 
 // The harm that the rule about costs is there to prevent.
 test "a sound tablet never costs more to test than it gains" (a: Value, b: Value, repair: Value) {
   model = rules(a, b, repair, parts: 500)
   var verdicts = results("charge wipe"), spent = 0
-  while model.decide(verdicts) is :run(step) {
+  while model.decide(verdicts, spent) is :run(step) {
     spent += step.cents
     verdicts[step.name] = :passed
   }

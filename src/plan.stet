@@ -16,6 +16,7 @@ type Seconds = Int where 1 <= it
 
 data PlanFile is Json {
   shift_seconds: Seconds,
+  spending_limit_cents: Cents?,
   charge: Effort,
   wipe: Effort,
   tests: List<TestEntry>,
@@ -59,6 +60,7 @@ spec fn PlanFile.describes(self, plan: Plan) -> Bool {
     @values.get(model) is some(values)
       and @has_grades(rules.grades, values)
       and @has_mandatory(rules.mandatory)
+      and rules.spending_limit == @spending_limit_cents
   }
 }
 
@@ -98,10 +100,12 @@ fn plan_of(file: PlanFile) -> Plan {
       file.values.get(name) is some(priced)
         and file.has_grades(rules.grades, priced)
         and file.has_mandatory(rules.mandatory)
+        and rules.spending_limit == file.spending_limit_cents
     }
 
     grades = priced_grades(file, steps, model, values)
-    models[model] = Frozen.of(Rules { mandatory, grades })
+    models[model] =
+      Frozen.of(Rules { mandatory, grades, spending_limit: file.spending_limit_cents })
   }
 
   Plan { shift: Duration.from_seconds(file.shift_seconds), steps, models, stations: file.stations }

@@ -43,6 +43,18 @@ test complaint {
   `"B": 2500`, `"C": 1`                 => `the model "slate-kids" has a value for "C", which isn't a grade`
 }
 
+fn limit_complaint(limit: Str) -> Text {
+  complaint("28800,", `28800, "spending_limit_cents": ` + "{limit},")
+}
+
+test limit_complaint {
+  "0"      => "none"
+  "null"   => "none"
+  "-1"     => `"spending_limit_cents": must be at least 0`
+  "999.5"  => `"spending_limit_cents": must be a whole number`
+  `"1000"` => `"spending_limit_cents": must be a whole number`
+}
+
 test "there has to be a grade for a tablet that fails everything" {
   refusal = "a tablet that fails everything needs a parts or repair grade that requires nothing"
   expect complaint(`"requires": []`, `"requires": ["charge"]`) == refusal

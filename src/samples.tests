@@ -19,6 +19,9 @@ pub fn rules(a: Cents = 9000, b: Cents = 6000, repair: Cents = 2000, parts: Cent
   }
 }
 
+// The same, with a spending limit. The charge and the wipe take 60 cents of it.
+pub fn limited(limit: Cents?) -> Rules { Rules { ..rules(), spending_limit: limit } }
+
 // Each argument is a list of step names, with spaces between them.
 pub fn results(passed: Str, failed: Str = "") -> Results {
   var verdicts = Results()

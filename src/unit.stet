@@ -20,6 +20,12 @@ pub fn Outcome.is_fault(self) -> Bool { self is :station_error | :no_answer }
 // One try at a step.
 pub data Run { step: Text, station: Text, outcome: Outcome, cents: grading.Cents }
 
+// What counts toward the spending limit. A try that gave no verdict doesn't, or a fault or the end
+// of a shift could put a grade out of reach.
+pub spec fn spending(runs: [Run]) -> Int {
+  runs.filter(run => run.outcome is :passed | :failed).sum(run => run.cents)
+}
+
 pub spec fn shows_pass(runs: [Run], step: Str) -> Bool {
   any run in runs { run.step == step and run.outcome is :passed }
 }
@@ -84,21 +90,26 @@ fn objection(results: Results, step: Str) -> Str? {
   none
 }
 
+// All that decides a tablet's next step.
+data Stage { results: Results, spent: i128 }
+
 pub type Unit {
   pub readonly serial: Text,
   pub readonly model: Text,
   pub readonly rules: Frozen<Rules>,
   pub readonly results: Results,
+  pub readonly spent: i128,
   pub readonly runs: List<Run>,
   // How many of those runs, from the first, were made in earlier shifts.
   pub readonly carried_runs: Size,
   pub readonly next: Decision,
-  // Its results at the start of the shift, and after each verdict since.
-  stages: ProofOnly<List<Results>>,
+  // Where it stood at the start of the shift, and after each verdict since.
+  stages: ProofOnly<List<Stage>>,
 }
   claim @carried_runs <= @runs.size
-  // What happens next depends only on the results, and never on the faults among the runs.
-  claim @next == @rules.decide(@results)
+  claim @spent == spending(@runs)
+  // What happens next depends only on the verdicts and their cost, and never on the faults.
+  claim @next == @rules.decide(@results, @spent)
   // It only waits for a step that it hasn't had, and that's mandatory or could repay its cost.
   claim if @next is :run(step) {
     not @results.has(step.name)
@@ -119,17 +130,22 @@ pub type Unit {
   // It reached its results from the carried ones, by one verdict at a time on the step that they
   // called for.
   claim @stages.size > 0
-    and @stages[0].entry_list() == verdicts_in(@runs[..@carried_runs])
-    and identical(@stages[@stages.size - 1], @results)
+    and @stages[0].results.entry_list() == verdicts_in(@runs[..@carried_runs])
+    and @stages[0].spent == spending(@runs[..@carried_runs])
+    and identical(@stages[@stages.size - 1], @stage())
   claim every at in 1..@stages.size {
-    @rules.decide(@stages[at - 1]) is :run(step)
+    @rules.decide(@stages[at - 1].results, @stages[at - 1].spent) is :run(step)
       and @results.get(step.name) is some(verdict)
-      and is_extended(@stages[at - 1], @stages[at], step.name, verdict)
+      and is_extended(@stages[at - 1], @stages[at], step, verdict)
   }
   claim every method { is_same_tablet(old self, self) }
 
-spec fn is_extended(was: Results, now: Results, step: Text, verdict: Verdict) -> Bool {
-  now.entry_list() == was.entry_list() + [MapEntry { key: step, value: verdict }]
+spec fn Unit.stage(self) -> Stage { Stage { results: @results, spent: @spent } }
+
+spec fn is_extended(was: Stage, now: Stage, step: Step, verdict: Verdict) -> Bool {
+  now.results.entry_list()
+      == was.results.entry_list() + [MapEntry { key: step.name, value: verdict }]
+    and now.spent == was.spent + step.cents
 }
 
 // Whether these are one tablet, with the same rules and carried runs, whatever it has had since.
@@ -154,16 +170,18 @@ pub fn Unit.new(serial: Str, model: Str, rules: Frozen<Rules>, carried: [Run] = 
 
   var results = Results()
   for run in carried { add_verdict(edit results, run) }
-  next = rules.decide(results)
+  spent = carried.filter(run => run.outcome is :passed | :failed).sum(run => i128(run.cents))
+  next = rules.decide(results, spent)
   Unit {
     serial,
     model,
     rules,
     results,
+    spent,
     runs: carried,
     carried_runs: carried.size,
     next,
-    stages: proof_only([results]),
+    stages: proof_only([Stage { results, spent }]),
   }
 }
 
@@ -187,9 +205,9 @@ pub fn Unit.record(edit self, station: Str, outcome: Outcome) {
 
   claim has_one_more_run(old self, self, station, outcome)
 
-  // A fault or an interruption changes no result, and leaves the tablet waiting for the same step.
+  // A fault or an interruption changes no result or spending, and the same step is still next.
   claim if outcome is not :passed | :failed {
-    identical(@results, old @results) and @next == old @next
+    identical(@results, old @results) and @spent == old @spent and @next == old @next
   }
 
   // A verdict is kept under the step that was run, and no earlier one is changed.
@@ -200,8 +218,9 @@ pub fn Unit.record(edit self, station: Str, outcome: Outcome) {
   @runs.push(Run { step: step.name, station, outcome, cents: step.cents })
   if verdict_of(outcome) is some(verdict) {
     @results[step.name] = verdict
-    @next = @rules.decide(@results)
-    @stages = proof_only(@stages + [@results])
+    @spent += step.cents
+    @next = @rules.decide(@results, @spent)
+    @stages = proof_only(@stages + [Stage { results: @results, spent: @spent }])
   }
 }
 
@@ -272,12 +291,12 @@ proof fn ends_at_a_stage(shifts: [Unit], long: Unit, day: Int) {
     and are_carried_on(shifts, long)
   require long.next is :award(_)
 
-  claim any stage in long.stages { identical(stage, shifts[day].results) }
+  claim any stage in long.stages { identical(stage, shifts[day].stage()) }
 
   maps_go_by_entries()
   if day > 0 { ends_at_a_stage(shifts, long, day - 1) }
   unit = shifts[day]
-  began = if day == 0 { long.stages[0] } else { shifts[day - 1].results }
+  began = if day == 0 { long.stages[0] } else { shifts[day - 1].stage() }
   prove identical(began, unit.stages[0])
   if long.stages.find_where(stage => identical(stage, unit.stages[0])) is some(from) {
     stages_match(unit, long, from, min(unit.stages.size, long.stages.size - from) - 1)
@@ -297,10 +316,10 @@ proof fn stages_match(a: Unit, b: Unit, from: Int, at: Int) {
     stages_match(a, b, from, at - 1)
 
     // Both had the same step next, and it gave them the same verdict.
-    if a.rules.decide(a.stages[at - 1]) is :run(step) {
+    if a.rules.decide(a.stages[at - 1].results, a.stages[at - 1].spent) is :run(step) {
       prove a.results.has(step.name) and b.results.has(step.name)
       prove a.results.get(step.name) == b.results.get(step.name)
-      prove a.stages[at].entry_list() == b.stages[from + at].entry_list()
+      prove a.stages[at].results.entry_list() == b.stages[from + at].results.entry_list()
     }
   }
 }

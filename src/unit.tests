@@ -1,3 +1,4 @@
+import ./grading { Cents }
 import ./samples
 
 fn tablet() -> Unit { Unit.new("T1", "slate", Frozen.of(samples.rules())) }
@@ -22,8 +23,8 @@ test "faults are counted for each station and step" {
 }
 
 // Gives the tablet these outcomes, until it has a grade.
-fn after(outcomes: [Outcome]) -> Unit {
-  var unit = tablet()
+fn after(outcomes: [Outcome], limit: Cents?) -> Unit {
+  var unit = Unit.new("T1", "slate", Frozen.of(samples.limited(limit)))
   for outcome in outcomes {
     if unit.next is :run(_) { unit.record("station", outcome) }
   }
@@ -33,7 +34,30 @@ fn after(outcomes: [Outcome]) -> Unit {
 
 test "faults between the verdicts make no difference" (outcomes: List<Outcome>) {
   verdicts = outcomes.filter(outcome => outcome is :passed | :failed)
-  expect after(outcomes).next == after(verdicts).next
+  limit: Cents? = each(none, 260, 360, 560)
+  expect after(outcomes, limit).next == after(verdicts, limit).next
+}
+
+test "a try with no verdict doesn't use up the limit, today or once it's carried over" {
+  lost = each(Outcome.station_error, :no_answer, :interrupted)
+  unit = after([:passed, lost, :passed, lost, :passed], limit: 360)
+  expect unit.spent == 260 and unit.next_step()?.name == "camera"
+
+  carried = Unit.new("T1", "slate", unit.rules, unit.runs)
+  expect carried.spent == 260 and carried.next == unit.next
+}
+
+test "carried runs count at what was paid, even for a test that the plan lacks" {
+  runs = samples.runs("charge passed, wipe passed, sound failed")
+  fitting = Unit.new("T1", "slate", Frozen.of(samples.limited(221)), runs)
+  expect fitting.spent == 21 and fitting.next_step()?.name == "screen"
+  expect Unit.new("T1", "slate", Frozen.of(samples.limited(220)), runs).next is :award(_)
+}
+
+test "spending that adds up to more than an Int is over any limit" {
+  most = Int.max_value()
+  runs = samples.runs("charge passed, wipe passed").map(run => Run { ..run, cents: most })
+  expect Unit.new("T1", "slate", Frozen.of(samples.limited(most)), runs).next is :award(_)
 }
 
 // What a tablet that's carried over with these runs needs next, or its grade.
