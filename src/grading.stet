@@ -168,7 +168,7 @@ fn Grade.untested_cents(self, results: Results) -> i128 {
   @untested(results).sum(step => i128(step.cents))
 }
 
-fn Rules.can_afford(self, grade: Grade, results: Results, spent: i128) -> Bool {
+pub fn Rules.can_afford(self, grade: Grade, results: Results, spent: i128) -> Bool {
   claim result == fits(self, grade, results, spent)
 
   limit = @spending_limit else return true
@@ -182,7 +182,7 @@ fn Grade.net_cents(self, results: Results) -> i128 {
   @cents - @untested_cents(results)
 }
 
-fn Grade.is_worth_testing_for(self, results: Results, held: Grade) -> Bool {
+pub fn Grade.is_worth_testing_for(self, results: Results, held: Grade) -> Bool {
   @is_possible(results) and @cents > held.cents and @net_cents(results) >= held.cents
 }
 

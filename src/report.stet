@@ -27,7 +27,7 @@ pub data Graded {
 }
 
 pub data Dropped { step: Text, reason: DropReason }
-pub type DropReason = would_not_charge | cannot_change_grade | cannot_repay_cost
+pub type DropReason = would_not_charge | cannot_change_grade | cannot_repay_cost | over_limit
 
 pub data Unfinished {
   serial: Text,
@@ -149,13 +149,21 @@ fn graded_row(plan: Plan, unit: Unit, grade: Grade) -> Graded {
 
 fn drop_reason(unit: Unit, awarded: Grade, test_name: Str) -> DropReason {
   if grading.is_dead(unit.results) { return :would_not_charge }
-  could_lift = unit.rules.grades.any(grade => {
-    grade.cents > awarded.cents
+  var reason = DropReason.cannot_change_grade
+  for grade in unit.rules.grades {
+    could_lift = grade.cents > awarded.cents
       and grade.is_possible(unit.results)
       and grade.requires.any(step => step.name == test_name)
-  })
+    if not could_lift { continue }
+    if grade.is_worth_testing_for(unit.results, awarded)
+        and not unit.rules.can_afford(grade, unit.results, unit.spent) {
+      return :over_limit
+    }
 
-  if could_lift { :cannot_repay_cost } else { :cannot_change_grade }
+    reason = :cannot_repay_cost
+  }
+
+  reason
 }
 
 fn unfinished_row(unit: Unit, waiting_for: Str, reason: Holdup) -> Unfinished {

@@ -24,6 +24,27 @@ test "the report says why each test was dropped" {
   expect report_after([:failed]).graded[0].dropped.all(drop => drop.reason is :would_not_charge)
 }
 
+// Why a tablet that's carried over with these runs gets no more tests, when it may spend nothing.
+fn dropped_at_limit(model: Str, runs: Str) -> Text {
+  plan = example_plan()
+  rules = Frozen.of(grading.Rules { ..plan.models[model], spending_limit: 0 })
+  tablet = Unit.new("T1", model, rules, samples.runs("charge passed, wipe passed, {runs}"))
+  row = of(plan, Bench.new(plan, [tablet]), was_stopped: false).graded[0]
+  row.dropped.map(drop => "{drop.step} {drop.reason}").join(", ")
+}
+
+test "a test is over the limit only if some grade that needs it would have repaid it" {
+  // A would repay its last two tests only on the dearer model.
+  graded_b = "battery passed, board passed, screen passed"
+  expect dropped_at_limit("slate-pro", graded_b) == "camera over_limit, cosmetic over_limit"
+  expect dropped_at_limit("slate-kids", graded_b)
+    == "camera cannot_repay_cost, cosmetic cannot_repay_cost"
+
+  // B would repay the board, though a repair wouldn't. A is ruled out.
+  expect dropped_at_limit("slate-kids", "battery passed, camera failed")
+    == "board over_limit, screen over_limit, cosmetic cannot_change_grade"
+}
+
 test "a tablet that still holds its data says so" {
   row = report_after([:passed, :failed, :passed]).graded[0]
   expect row.grade == "salvage" and row.value_cents == 400 and not row.wiped
