@@ -114,6 +114,24 @@ test "a grade that doesn't fit has no say in the order of the tests" {
 
 type Value = Int where 0 <= it <= 1500
 
+type Spent = Int where 0 <= it <= 700
+
+test "a grade that doesn't fit might as well not be in the plan" (
+  values: [Value; 3],
+  limit: Spent,
+  spent: Spent,
+) {
+  unlimited = rules(values[0], values[1], values[2], parts: 100)
+  verdicts = results("charge wipe {each("", "camera", "screen")}", each("", "board"))
+  fitting = unlimited.grades.filter(grade => {
+    owed = grade.requires.filter(step => not verdicts.has(step.name)).sum(step => step.cents)
+    owed == 0 or spent + owed <= limit
+  })
+
+  expect Rules { ..unlimited, spending_limit: limit }.decide(verdicts, spent)
+    == Rules { ..unlimited, grades: fitting }.decide(verdicts, spent)
+}
+
 // The harm that the rule about costs is there to prevent.
 test "a sound tablet never costs more to test than it gains" (a: Value, b: Value, repair: Value) {
   model = rules(a, b, repair, parts: 500)

@@ -7,6 +7,9 @@ import ./main
 // The ranges are narrow, so that a test's cost is often close to what it could add.
 type Cost = Int where 0 <= it <= 6
 type Value = Int where 0 <= it <= 15
+
+// The charge and the wipe take 17 cents of it.
+type Limit = Int where 15 <= it <= 32
 type Test = x | y | z
 type Step = charge | wipe | x | y | z
 type Outlet = resale | repair | parts
@@ -24,6 +27,7 @@ type Breakdowns = List<Breakdown> where it.size <= 4
 type ShortShift = Int where 200 <= it <= 700
 
 data World {
+  limit: Limit?,
   costs: [Cost; 3],
   is_mandatory: [Bool; 3],
   tiers: [Tier; 3],
@@ -81,6 +85,7 @@ fn World.cents(self, step: Step) -> Int {
 
 data PlanFile is Json {
   shift_seconds: Int,
+  spending_limit_cents: Int?,
   charge: Effort,
   wipe: Effort,
   tests: List<TestEntry>,
@@ -108,6 +113,7 @@ fn World.plan(self, shift_seconds: Int) -> Text {
 
   json.encode(PlanFile {
     shift_seconds,
+    spending_limit_cents: @limit,
     charge: Effort { cents: charge_cents, seconds: 90 },
     wipe: Effort { cents: wipe_cents, seconds: 70 },
     tests: Test.all.map(test => TestEntry {
@@ -158,9 +164,20 @@ fn is_settled(runs: [Try], step: Step) -> Bool {
 
 fn Tier.is_open(self, runs: [Try]) -> Bool { not @needs().any(step => had(runs, step, "failed")) }
 
+fn Try.is_verdict(self) -> Bool { @outcome == "passed" or @outcome == "failed" }
+
 // The steps that passed or failed, in order.
-fn Row.route(self) -> List<Step> {
-  @runs.filter(run => run.outcome == "passed" or run.outcome == "failed").map(run => run.step)
+fn Row.route(self) -> List<Step> { @runs.filter(run => run.is_verdict()).map(run => run.step) }
+
+// Whether a tablet with these runs has this many cents left.
+fn World.allows(self, runs: [Try], cents: Int) -> Bool {
+  limit = @limit else return true
+  cents == 0 or runs.filter(run => run.is_verdict()).sum(run => run.cents) + cents <= limit
+}
+
+// What the steps that a tablet still needs for this grade would cost.
+fn World.still_costs(self, tier: Tier, runs: [Try]) -> Int {
+  tier.needs().filter(step => not is_settled(runs, step)).sum(step => @cents(step))
 }
 
 // What a tablet is worth on these runs, if it goes on to pass the steps in `luck` as well.
@@ -191,6 +208,16 @@ fn World.most_added(self, model: Model, runs: [Try], test: Step) -> Int {
   gains.max() else panic("there's a future")
 }
 
+// The better grades that are still possible, and would repay their tests.
+fn World.worthwhile(self, model: Model, runs: [Try]) -> List<Tier> {
+  @grades().filter(tier => {
+    gain = tier.values[Int(model)] - @worth(model, runs, [])
+    tier.is_open(runs) and gain > 0 and gain >= @still_costs(tier, runs)
+  })
+}
+
+fn World.fits(self, tier: Tier, runs: [Try]) -> Bool { @allows(runs, @still_costs(tier, runs)) }
+
 fn World.check_runs(self, row: Row, tablet: Tablet) {
   expect row.model == tablet.model and row.wiped == had(row.runs, :wipe, "passed")
   for at, run in row.runs {
@@ -208,6 +235,8 @@ fn World.check_runs(self, row: Row, tablet: Tablet) {
     if @is_mandatory[Int(test)] { continue }
     most = @most_added(row.model, earlier, run.step)
     expect most > 0 and @cents(run.step) <= most
+    expect @worthwhile(row.model, earlier)
+      .any(tier => { tier.needs().has(run.step) and @fits(tier, earlier) })
   }
 }
 
@@ -227,14 +256,23 @@ fn World.check_graded(self, row: Row) {
   expect is_settled(row.runs, :wipe)
   expect Test.all.all(test => not @is_mandatory[Int(test)] or is_settled(row.runs, test.step()))
 
-  // However lucky it was from here, more tests wouldn't make a profit.
+  // However lucky it was from here, more tests within the limit wouldn't make a profit.
   for luck in futures(row.runs) {
-    expect @worth(row.model, row.runs, luck) - luck.sum(step => @cents(step)) <= value
+    cost = luck.sum(step => @cents(step))
+    expect not @allows(row.runs, cost) or @worth(row.model, row.runs, luck) - cost <= value
   }
+
+  forgone = @worthwhile(row.model, row.runs)
+  expect not forgone.any(other => @fits(other, row.runs))
 
   better =
     @grades().filter(other => other.values[Int(row.model)] > value and other.is_open(row.runs))
   for drop in row.dropped {
+    if forgone.any(other => other.needs().has(drop.step)) {
+      expect drop.reason == "over_limit"
+      continue
+    }
+
     could_lift = better.any(other => other.needs().has(drop.step))
     expect drop.reason == if could_lift { "cannot_repay_cost" } else { "cannot_change_grade" }
   }
@@ -279,7 +317,10 @@ fn report_of(
   serials = serials_of(before.unfinished).filter(serial => not listed.has(serial)) + listed
   write_file("plan", plan)
   write_file("pallet", pallet(tablets, listed))
-  write_file("script", script(tablets, serials, breakdowns))
+  write_file(
+    "script",
+    script(tablets, Set.of(serials + serials_of(before.graded)).keys(), breakdowns),
+  )
   write_file("earlier", earlier else "")
   option = if earlier is none { "" } else { " --carry-over earlier" }
   ended = run_command("plan pallet script --quiet{option}")
