@@ -171,6 +171,37 @@ test "a shift that's stopped loses nothing that was carried over" with scenarios
   })
 }
 
+// Grade A costs just this much on a sound tablet.
+fn write_tight_limit() {
+  write_file("plan", plan_text.replace("28800,", `28800, "spending_limit_cents": 1255,`))
+  write_file("pallet", "serial,model\na,slate-pro\n")
+}
+
+test "a fault doesn't put a grade over the limit" with scenarios {
+  with_example(() => {
+    write_tight_limit()
+    script = `{"faults": [{"station": "rig-1", "kind": "KIND", "last_job": 3}]}`
+    write_file("script", script.replace("KIND", each("error", "hang")))
+    findings = read_report(run_command(inputs).stdout)
+    expect grades(findings) == "a=A" and findings.graded[0].runs.sum(run => run.cents) > 1255
+  })
+}
+
+test "stopping a shift doesn't put a grade over the limit in the next" with scenarios {
+  with_example(() => {
+    write_tight_limit()
+    write_file("script", "\{}")
+    first = start_command(inputs)
+    wait(25m)
+    first.signal(:int)
+    expect first.wait_for_exit(1s) == 130
+    write_file("earlier", first.stdout())
+
+    findings = read_report(run_command("{inputs} --carry-over earlier").stdout)
+    expect grades(findings) == "a=A" and findings.graded[0].runs[1].outcome is :interrupted
+  })
+}
+
 test "a report that can't be read is refused" with scenarios {
   with_example(() => {
     expect run_command("{inputs} --carry-over nowhere")

@@ -1,5 +1,5 @@
 #!/bin/sh
-# Takes 20,000 tablets through three shifts, and checks that no step is lost or paid for twice.
+# Takes 20,000 tablets through several shifts, and checks that no step is lost or paid for twice.
 set -eu
 example=$(dirname "$0")/../example
 
@@ -37,3 +37,13 @@ sed 's/"carried_runs": 6/"carried_runs": 7/' second | cmp - third
 "$PROGRAM" plan empty-pallet stand-ins --carry-over first --speed 1000000 --quiet > leftovers
 expect_count 10000 '"serial"' leftovers
 expect_count 10000 '"grade": "A"' leftovers
+
+# A limit that's a cent short of grade A stops them all at B, and a cent more brings the last tests.
+sed 's/"shift_seconds"/"spending_limit_cents": 1254, &/' plan > low-plan
+sed 's/1254/1255/' low-plan > high-plan
+"$PROGRAM" low-plan pallet stand-ins --speed 1000000 --quiet > low
+expect_count 20000 '"grade": "B"' low
+expect_count 20000 '"reason": "over_limit"' low
+"$PROGRAM" high-plan pallet stand-ins --carry-over low --speed 1000000 --quiet > high
+expect_count 10000 '"grade": "A"' high
+expect_count 0 '"reason": "over_limit"' high
