@@ -111,7 +111,12 @@ pub fn parse(text: [u8], plan: Plan, pallet: [Unit]) -> Intake {
     every other in listed { one.serial != other.serial }
   }
 
-  Intake { units: ahead + listed, reported: rows.map(row => copy row.serial) }
+  units = ahead + listed
+  prove if are_distinct(pallet.map(unit => unit.serial)) {
+    are_distinct(units.map(unit => unit.serial))
+  }
+
+  Intake { units, reported: rows.map(row => copy row.serial) }
 }
 
 fn describe_damage(text: [u8], e: json.Error) -> Text {

@@ -6,6 +6,9 @@ pub const wipe = "wipe"
 
 pub type Cents = Int where 0 <= it
 
+// The cents that count toward a tablet's limit. They can add up to more than an Int.
+pub type Spending = i128 where 0 <= it
+
 // One thing that a station can do to a tablet.
 pub data Step { name: Text, cents: Cents, duration: Duration }
 
@@ -87,25 +90,26 @@ pub spec fn fits(rules: Rules, grade: Grade, results: Results, spent: Int) -> Bo
   cost_to_reach(grade, results) <= max(limit - spent, 0)
 }
 
-// Whether this test is on the way to a grade that fits, and that no other that fits would beat once
-// their tests were paid for.
+// Whether this grade is possible and fits, and no other such beats it once their tests are paid
+// for.
+spec fn is_best_net(rules: Rules, results: Results, spent: Int, goal: Grade) -> Bool {
+  goal.is_possible(results) and fits(rules, goal, results, spent) and every other in rules.grades {
+    if other.is_possible(results) and fits(rules, other, results, spent) {
+      other.cents - cost_to_reach(other, results) <= goal.cents - cost_to_reach(goal, results)
+    }
+  }
+}
+
 spec fn leads_to_best_net(rules: Rules, results: Results, spent: Int, step: Step) -> Bool {
   any goal in rules.grades {
-    goal.requires.has(step)
-      and goal.is_possible(results)
-      and fits(rules, goal, results, spent)
-      and every other in rules.grades {
-        if other.is_possible(results) and fits(rules, other, results, spent) {
-          other.cents - cost_to_reach(other, results) <= goal.cents - cost_to_reach(goal, results)
-        }
-      }
+    goal.requires.has(step) and is_best_net(rules, results, spent, goal)
   }
 }
 
 // This depends on nothing but the results and what was spent on them, and so not on which stations
 // are free or working. If it did, a fault could change the order of the tests, and with it which
 // ones repay their cost.
-pub fn Rules.decide(self, results: Results, spent: i128) -> Decision {
+pub fn Rules.decide(self, results: Results, spent: Spending) -> Decision {
   // No grade is given without a pass on all that it requires, or for resale without a wipe.
   claim if result is :award(grade) {
     @grades.has(grade)
@@ -121,6 +125,11 @@ pub fn Rules.decide(self, results: Results, spent: i128) -> Decision {
   // An optional test is run only for a grade that fits, and of those the one that nets the most.
   claim if result is :run(step) {
     @mandatory.has(step) or leads_to_best_net(self, results, spent, step)
+  }
+
+  // An optional test that costs anything never takes the spending past the limit.
+  claim if result is :run(step) and @spending_limit is some(limit) {
+    @mandatory.has(step) or step.cents == 0 or spent + step.cents <= limit
   }
 
   // Charging comes first, and nothing follows unless it passed. The wipe comes before any test.
@@ -168,7 +177,7 @@ fn Grade.untested_cents(self, results: Results) -> i128 {
   @untested(results).sum(step => i128(step.cents))
 }
 
-pub fn Rules.can_afford(self, grade: Grade, results: Results, spent: i128) -> Bool {
+pub fn Rules.can_afford(self, grade: Grade, results: Results, spent: Spending) -> Bool {
   claim result == fits(self, grade, results, spent)
 
   limit = @spending_limit else return true
@@ -218,26 +227,58 @@ spec fn is_reached_without(step: Step, goal: Grade, other: Grade, results: Resul
 pub proof fn a_test_never_costs_more_than_it_could_add(
   rules: Rules,
   results: Results,
-  spent: i128,
+  spent: Spending,
 ) {
-  claim if rules.decide(results, spent) is :run(step) and not rules.mandatory.has(step) {
+  claim if rules.decide(results, spent) returns :run(step) and not rules.mandatory.has(step) {
     any goal in rules.grades {
-      goal.requires.has(step) and goal.is_possible(results) and every other in rules.grades {
-        if is_reached_without(step, goal, other, results) { step.cents <= goal.cents - other.cents }
-      }
+      goal.requires.has(step)
+        and goal.is_possible(results)
+        and fits(rules, goal, results, spent)
+        and every other in rules.grades {
+          if is_reached_without(step, goal, other, results) {
+            step.cents <= goal.cents - other.cents
+          }
+        }
     }
   }
 
-  if rules.decide(results, spent) is :run(step) {
-    prove every goal in rules.grades {
-      every other in rules.grades {
-        if goal.requires.has(step) and is_reached_without(step, goal, other, results) {
-          cost_to_reach(other, results) + step.cents <= cost_to_reach(goal, results)
-        }
+  if rules.decide(results, spent) returns :run(step) and not rules.mandatory.has(step) {
+    prove not results.has(step.name)
+    prove leads_to_best_net(rules, results, spent, step)
+    found = rules.grades.find_where(
+      goal => is_best_net(rules, results, spent, goal) and goal.requires.has(step)
+    )
+    prove found is not none
+    if found is some(at) {
+      goal = rules.grades[at]
+      prove every other in rules.grades {
+        if is_reached_without(step, goal, other, results) { step.cents <= goal.cents - other.cents }
+      } by {
+        leaving_out_saves_its_cost(step, goal, other, results)
+        prove fits(rules, other, results, spent)
       }
-    } by {
-      some_cost_no_more(other.untested(results) + [step], goal.untested(results))
     }
+  }
+}
+
+proof fn leaving_out_saves_its_cost(step: Step, goal: Grade, other: Grade, results: Results) {
+  claim if not results.has(step.name)
+      and goal.requires.has(step)
+      and is_reached_without(step, goal, other, results) {
+    cost_to_reach(other, results) + step.cents <= cost_to_reach(goal, results)
+  }
+
+  if not results.has(step.name)
+      and goal.requires.has(step)
+      and is_reached_without(step, goal, other, results) {
+    own = other.requires.filter(needed => not results.has(needed.name))
+    all = goal.requires.filter(needed => not results.has(needed.name))
+    prove has_no_repeats(own)
+    prove every needed in own { needed != step and all.has(needed) }
+    prove has_no_repeats(own + [step])
+    prove (own + [step]).all(needed => all.has(needed))
+    some_cost_no_more(own + [step], all)
+    prove (own + [step]).sum(needed => needed.cents) == cost_to_reach(other, results) + step.cents
   }
 }
 

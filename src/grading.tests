@@ -32,7 +32,7 @@ test "grades are ranked by value, and a tie goes to the first" {
 
 // Follows the decisions for a tablet that fails these steps, and lists them, with the grade last.
 fn route(model: Rules, defects: Str) -> Text {
-  var verdicts = Results(), spent: i128 = 0, steps = ""
+  var verdicts = Results(), spent: Spending = 0, steps = ""
   loop {
     match model.decide(verdicts, spent) {
       :award(grade) => return "{steps}-> {grade.name}"

@@ -59,6 +59,9 @@ spec fn describes_graded(row: Graded, unit: Unit) -> Bool {
     and row.runs == unit.runs
     and row.carried_runs == unit.carried_runs
     and row.wiped == shows_pass(row.runs, grading.wipe)
+    and (every drop in row.dropped {
+      (drop.reason is :over_limit) == is_over_limit(unit, grade, drop.step)
+    })
     and every step in grade.requires { shows_pass(row.runs, step.name) }
 }
 
@@ -147,7 +150,21 @@ fn graded_row(plan: Plan, unit: Unit, grade: Grade) -> Graded {
   }
 }
 
+// The tablet charges, and a better grade that requires this test is possible and would repay its
+// tests, but doesn't fit.
+spec fn is_over_limit(unit: Unit, awarded: Grade, test_name: Str) -> Bool {
+  unit.results.get(grading.charge) != :failed and any grade in unit.rules.grades {
+    grade.cents > awarded.cents
+      and grade.is_possible(unit.results)
+      and grading.cost_to_reach(grade, unit.results) <= grade.cents - awarded.cents
+      and not grading.fits(unit.rules, grade, unit.results, unit.spent)
+      and any step in grade.requires { step.name == test_name }
+  }
+}
+
 fn drop_reason(unit: Unit, awarded: Grade, test_name: Str) -> DropReason {
+  claim (result is :over_limit) == is_over_limit(unit, awarded, test_name)
+
   if grading.is_dead(unit.results) { return :would_not_charge }
   var reason = DropReason.cannot_change_grade
   for grade in unit.rules.grades {

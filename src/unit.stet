@@ -1,5 +1,5 @@
 // One tablet on its way through the bench. Its results change only here.
-import ./grading { Decision, Results, Rules, Step, Verdict, charge, wipe }
+import ./grading { Decision, Results, Rules, Spending, Step, Verdict, charge, wipe }
 
 // How a step ended. Only the first two say anything about the tablet.
 pub type Outcome = passed | failed | station_error | no_answer | interrupted
@@ -91,14 +91,14 @@ fn objection(results: Results, step: Str) -> Str? {
 }
 
 // All that decides a tablet's next step.
-data Stage { results: Results, spent: i128 }
+data Stage { results: Results, spent: Spending }
 
 pub type Unit {
   pub readonly serial: Text,
   pub readonly model: Text,
   pub readonly rules: Frozen<Rules>,
   pub readonly results: Results,
-  pub readonly spent: i128,
+  pub readonly spent: Spending,
   pub readonly runs: List<Run>,
   // How many of those runs, from the first, were made in earlier shifts.
   pub readonly carried_runs: Size,
@@ -115,6 +115,10 @@ pub type Unit {
     not @results.has(step.name)
       and (@rules.mandatory.has(step) or grading.could_repay(@rules, @results, step))
   }
+  // An optional test that it waits for is free, or keeps its spending within the limit.
+  claim if @next is :run(step) and @rules.spending_limit is some(limit) {
+    @rules.mandatory.has(step) or step.cents == 0 or @spent + step.cents <= limit
+  }
   // It only has a grade that it has earned.
   claim if @next is :award(grade) { grade.is_earned(@results) }
   // Every pass comes from a run that passed, and every failure from one that failed.
@@ -126,6 +130,8 @@ pub type Unit {
     if verdict_of(run.outcome) is some(verdict) { @results.get(run.step) == verdict }
   }
   claim are_in_order(@runs)
+  // Only a mandatory step or a free test is ever run in this shift beyond the spending limit.
+  claim every at in @carried_runs..@runs.size { is_within_limit(@rules, @runs[..at], @runs[at]) }
   claim @results.entry_list() == verdicts_in(@runs)
   // It reached its results from the carried ones, by one verdict at a time on the step that they
   // called for.
@@ -139,6 +145,13 @@ pub type Unit {
       and is_extended(@stages[at - 1], @stages[at], step, verdict)
   }
   claim every method { is_same_tablet(old self, self) }
+
+spec fn is_within_limit(rules: Rules, earlier: [Run], run: Run) -> Bool {
+  limit = rules.spending_limit else return true
+  run.cents == 0
+    or spending(earlier) + run.cents <= limit
+    or any step in rules.mandatory { step.name == run.step }
+}
 
 spec fn Unit.stage(self) -> Stage { Stage { results: @results, spent: @spent } }
 
@@ -215,7 +228,9 @@ pub fn Unit.record(edit self, station: Str, outcome: Outcome) {
   claim every name, verdict in old @results { @results.get(name) == verdict }
 
   :run(step) = @next else panic("a graded tablet isn't sent to a station")
-  @runs.push(Run { step: step.name, station, outcome, cents: step.cents })
+  run = Run { step: step.name, station, outcome, cents: step.cents }
+  prove is_within_limit(@rules, @runs, run)
+  @runs.push(run)
   if verdict_of(outcome) is some(verdict) {
     @results[step.name] = verdict
     @spent += step.cents
@@ -297,6 +312,8 @@ proof fn ends_at_a_stage(shifts: [Unit], long: Unit, day: Int) {
   if day > 0 { ends_at_a_stage(shifts, long, day - 1) }
   unit = shifts[day]
   began = if day == 0 { long.stages[0] } else { shifts[day - 1].stage() }
+  prove began.results.entry_list() == unit.stages[0].results.entry_list()
+  prove identical(began.results, unit.stages[0].results)
   prove identical(began, unit.stages[0])
   if long.stages.find_where(stage => identical(stage, unit.stages[0])) is some(from) {
     stages_match(unit, long, from, min(unit.stages.size, long.stages.size - from) - 1)
@@ -320,6 +337,8 @@ proof fn stages_match(a: Unit, b: Unit, from: Int, at: Int) {
       prove a.results.has(step.name) and b.results.has(step.name)
       prove a.results.get(step.name) == b.results.get(step.name)
       prove a.stages[at].results.entry_list() == b.stages[from + at].results.entry_list()
+      prove identical(a.stages[at].results, b.stages[from + at].results)
+      prove a.stages[at].spent == b.stages[from + at].spent
     }
   }
 }
