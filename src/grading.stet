@@ -243,19 +243,15 @@ pub proof fn a_test_never_costs_more_than_it_could_add(
   }
 
   if rules.decide(results, spent) returns :run(step) and not rules.mandatory.has(step) {
-    prove not results.has(step.name)
-    prove leads_to_best_net(rules, results, spent, step)
     found = rules.grades.find_where(
       goal => is_best_net(rules, results, spent, goal) and goal.requires.has(step)
     )
-    prove found is not none
     if found is some(at) {
       goal = rules.grades[at]
       prove every other in rules.grades {
         if is_reached_without(step, goal, other, results) { step.cents <= goal.cents - other.cents }
       } by {
         leaving_out_saves_its_cost(step, goal, other, results)
-        prove fits(rules, other, results, spent)
       }
     }
   }
@@ -268,18 +264,9 @@ proof fn leaving_out_saves_its_cost(step: Step, goal: Grade, other: Grade, resul
     cost_to_reach(other, results) + step.cents <= cost_to_reach(goal, results)
   }
 
-  if not results.has(step.name)
-      and goal.requires.has(step)
-      and is_reached_without(step, goal, other, results) {
-    own = other.requires.filter(needed => not results.has(needed.name))
-    all = goal.requires.filter(needed => not results.has(needed.name))
-    prove has_no_repeats(own)
-    prove every needed in own { needed != step and all.has(needed) }
-    prove has_no_repeats(own + [step])
-    prove (own + [step]).all(needed => all.has(needed))
-    some_cost_no_more(own + [step], all)
-    prove (own + [step]).sum(needed => needed.cents) == cost_to_reach(other, results) + step.cents
-  }
+  own = other.requires.filter(needed => not results.has(needed.name))
+  all = goal.requires.filter(needed => not results.has(needed.name))
+  some_cost_no_more(own + [step], all)
 }
 
 proof fn some_cost_no_more(few: [Step], all: [Step]) {
