@@ -24,12 +24,28 @@ It exits with 0 if every tablet was graded, 1 if some are unfinished, 2 for a mi
   has to require nothing.
 - `values`: what each model is worth in each grade, in cents. Grades rank by these.
 - `stations`, each with the `steps` that it can run on one tablet at a time.
+- `spending_limit_cents`, if you want a limit on what each tablet may cost.
 
 **The pallet** ([example](example/pallet.csv)) has the columns `serial` and `model`.
 
 **The stand-ins' script** ([example](example/stand-ins.json)) has `defects`, the steps that each
 tablet fails, and `faults`. A fault makes a station answer with an `error`, or `hang`, from its
 `first_job` (1 by default) to its `last_job` (for good by default). With `{}`, everything passes.
+
+## A spending limit
+With `"spending_limit_cents": 1000` in the plan, the bench goes after a grade only if it *fits*: the tests
+that it still needs cost no more than what the tablet has left of 1,000 cents. When no better grade both fits
+and would repay its tests, the tablet gets the best that it has earned. The limit is a whole number, from 0 up.
+Without it, there's no limit.
+
+- A tablet's spending is the cents of its runs that passed or failed, with carried ones at what was paid then.
+- Charging, wiping and mandatory tests count, and run even past the limit. A tablet that's over it has 0 left,
+  which is still enough for a free test.
+- **A try that faulted or was interrupted doesn't count,** since a fault must never lower a grade. It's still
+  listed with its cents, so a row that has one can add up to more than the limit.
+- A dropped test is `over_limit` if a better grade requires it, is still possible and would repay its remaining
+  tests, but doesn't fit. The limit doesn't narrow `possible_grades`.
+- Today's limit decides, so carrying a report over with a higher one can bring more tests.
 
 ## When a station faults
 The tablet goes back in line, and its step is tried at another station first, if one is in service and
@@ -39,7 +55,7 @@ ten minutes, until one gives a result or twelve have faulted. [NOTES.md](NOTES.m
 
 ## The report
 - `graded` has each tablet's grade, outlet and value, whether it was `wiped`, all its `runs`, and the
-  steps that were `dropped`: `cannot_change_grade`, `cannot_repay_cost` or `would_not_charge`.
+  steps that were `dropped`: `cannot_change_grade`, `cannot_repay_cost`, `over_limit` or `would_not_charge`.
 - `unfinished` has each other tablet's runs, the step that it's waiting for, and why: `station_faults`,
   `out_of_time` or `stopped`. Its `possible_grades` are those that no failure has ruled out, and that
   are worth at least as much as the best that it has earned.
@@ -63,6 +79,7 @@ Send the new report to a new file. The shell would empty the old one before it w
 - **Carried runs are believed as written.** Runs in an order that the bench couldn't have made are refused,
   but a failed wipe that someone has edited into a pass can clear a tablet for resale.
 - Nothing else in the report is believed. Today's plan decides the grades, and the tests still worth running.
+- The script may give defects to any tablet in the report, even one that has left.
 - Faults start afresh. The progress and the summary's cost cover only this shift's runs.
 
 ## What's proved
@@ -70,7 +87,8 @@ These hold for a plan and a pallet of any size, in a run that doesn't crash.
 
 **From the files to the report**
 - Each grade has the outlet, the required steps, their costs and the value that the plan gives it, and
-  the mandatory tests are the ones that it marks. No two stations share a name.
+  the mandatory tests are the ones that it marks. Every tablet has the plan's spending limit, or none if it
+  gives none. No two stations share a name.
 - Each row of the pallet is one tablet, graded by its own model's values, and no serial is repeated.
 - With `--carry-over`, the report's unfinished tablets that aren't on the pallet come first, in its order,
   with today's values. No others are added, and none is there twice. A tablet that's in the report begins
@@ -81,6 +99,7 @@ These hold for a plan and a pallet of any size, in a run that doesn't crash.
 - The report lists each tablet on the bench once, as graded or as unfinished. A row has all of its
   tablet's runs, with the carried ones first and counted, and is `wiped` just when they show a passed wipe.
   A graded row has its grade's outlet and value. The JSON that's printed is that report.
+- A dropped test is `over_limit` just as described above, and never for a tablet that won't charge.
 - An unfinished row's possible grades are just those described above, in the plan's order. Its reason is
   `station_faults` just when each station for its step is out of service or has faulted on that step
   three times or more in this shift, even if the shift was stopped.
@@ -94,8 +113,10 @@ These hold for a plan and a pallet of any size, in a run that doesn't crash.
   station answered so. The bench records just that, on the tablet in that station. Nothing else can
   add a run to those that a tablet began with.
 - A tablet gets the most valuable grade that it has earned. Unless it won't charge, it isn't graded
-  before its mandatory steps, or while a better grade could repay the tests that it still needs.
-- Faults never change a grade. If a tablet is graded in two shifts on the same plan, from the same
+  before its mandatory steps, or while a better grade both fits and could repay the tests that it still needs.
+- A tablet's spending is counted as described above. No optional test is started that would take it past
+  today's limit, unless the test is free. With no limit, every grade fits.
+- Faults never change a grade, with a limit or without. If a tablet is graded in two shifts on the same plan, from the same
   carried runs or none, and no step passed in one and failed in the other, it has the same grade in both,
   whatever faults either had.
 - A tablet that's graded over several shifts on the same plan, each of which begins with the runs of the
@@ -105,9 +126,9 @@ These hold for a plan and a pallet of any size, in a run that doesn't crash.
 - A tablet gets no other step until it has been charged, and no test until its wipe has passed or failed.
   No step is run after it has passed or failed, today or in a carried run.
 - A station is handed only a step that it can run, and that its tablet's results call for. If that's
-  an optional test, then some grade that's still possible requires it, and is worth more, by at least
-  the test's cost, than any grade that the tablet has earned or would earn by that grade's other tests.
-  No other possible grade would leave more once its own tests were paid for.
+  an optional test, then some grade that's still possible and fits requires it, and is worth more, by at
+  least the test's cost, than any grade that the tablet has earned or would earn by that grade's other tests.
+  No other possible grade that fits would leave more once its own tests were paid for.
 - The bench never has a tablet in two stations. Until it's graded, it's in a station or in the line for
   its next step.
 - A free station that asks for work gets the earliest tablet that it can run in the time left, and that
@@ -136,15 +157,16 @@ These hold for a plan and a pallet of any size, in a run that doesn't crash.
 - That each station has one task, that idle ones are woken, that the program doesn't crash, and that
   the shift ends. These are tried with tasks in any order, and calls that are lost or late.
 - That a shift with enough time and no faults grades every tablet.
-- The order of the tests, time limits and signals.
+- The order of the tests, and that a grade that doesn't fit has no say in it. Time limits and signals.
 - Trying elsewhere first, the waits between tries, when a station goes out of service, and its trials.
-- The report's `dropped` and `stations_out_of_service`, the progress, the summary and the stand-ins.
+- Which steps are `dropped`, and the reasons other than `over_limit`.
+- The report's `stations_out_of_service`, the progress, the summary and the stand-ins.
 - That unread progress doesn't hold up the stations. The compiler keeps their tasks from writing it.
 
 A separate model of the spec judges the reports of generated shifts, with and without faults. They
-have up to six tablets of two models, grades for every outlet that may require any step, and shifts
-that end early. It also judges up to four shifts in a row, with different pallets, and a change of plan
-between two. A second model, of the rules on faults, judges when each job begins and when the shift
-ends, with up to four faulty stations. The built program is tested on 20,000 tablets and 60 stations,
+have up to six tablets of two models, grades for every outlet that may require any step, a spending limit
+or none, and shifts that end early. It also judges up to four shifts in a row, with different pallets, and a
+change of plan between two. A second model, of the rules on faults, judges when each job begins and when the
+shift ends, with up to four faulty stations. The built program is tested on 20,000 tablets and 60 stations,
 which takes about two seconds, and on carrying as many over. By hand, carrying over a report of 1.3 GB,
 with 1.1 million tablets, took 19 seconds and 5.3 GB of memory.
