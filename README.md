@@ -93,8 +93,8 @@ These hold for a plan and a pallet of any size, in a run that doesn't crash.
 - With `--carry-over`, the report's unfinished tablets that aren't on the pallet come first, in its order,
   with today's values. No others are added, and none is there twice. A tablet that's in the report begins
   with just its row's runs, and any other with none.
-- A report is refused if it repeats a serial, gives a tablet another model than the pallet does, has a
-  joining tablet with no values, or has any row whose runs are in an order that the bench couldn't have made.
+- A report is refused if it repeats a serial, gives a tablet another model than the pallet does, adds a
+  tablet whose model has no values, or has runs in an order that the bench couldn't have made.
 - The bench begins with all of those tablets, and never adds, drops or swaps one, or changes a carried run.
 - The report lists each tablet on the bench once, as graded or as unfinished. A row has all of its
   tablet's runs, with the carried ones first and counted, and is `wiped` just when they show a passed wipe.
@@ -104,7 +104,7 @@ These hold for a plan and a pallet of any size, in a run that doesn't crash.
   `station_faults` just when each station for its step is out of service or has faulted on that step
   three times or more in this shift, even if the shift was stopped.
 - The program doesn't stop catching signals until it has printed the report, or failed to. Which signals
-  it catches is only tested.
+  it catches is only tested. A second Ctrl-C still ends it at once, and can cut the report short.
 
 **Grades**
 - A tablet that's reported for resale has a passed wipe among its runs, and every graded tablet has a
@@ -114,32 +114,33 @@ These hold for a plan and a pallet of any size, in a run that doesn't crash.
   add a run to those that a tablet began with.
 - A tablet gets the most valuable grade that it has earned. Unless it won't charge, it isn't graded
   before its mandatory steps, or while a better grade both fits and could repay the tests that it still needs.
-- A tablet's spending is counted as described above. No optional test is started that would take it past
-  today's limit, unless the test is free. With no limit, every grade fits.
-- Faults never change a grade, with a limit or without. If a tablet is graded in two shifts on the same plan, from the same
-  carried runs or none, and no step passed in one and failed in the other, it has the same grade in both,
-  whatever faults either had.
-- A tablet that's graded over several shifts on the same plan, each of which begins with the runs of the
-  last, has the grade that one long shift gives it, if no step passed in one and failed in the other.
+- An optional test is run only for a grade that requires it. Of the grades that are still possible and
+  fit, that one is worth the most after paying for its remaining tests.
+- One try at an optional test never costs more than it could add. That's the value of the grade that it's
+  run for, less the best that the tablet has earned or would earn by that grade's other tests.
+- No optional test is started that would take a tablet's spending past today's limit, unless the test is
+  free. Spending is only the runs that passed or failed, so faults can make a tablet cost much more than
+  the limit. That charging, wiping and mandatory tests are counted at the plan's prices is only tested.
+- With no limit, every grade fits.
+- Faults can leave a tablet unfinished, but never change its grade, with a limit or without. Nor does
+  carrying it over several shifts in place of one long one. Both assume the same plan, the same defects,
+  and the same runs to begin with.
 
 **Stations**
 - A tablet gets no other step until it has been charged, and no test until its wipe has passed or failed.
   No step is run after it has passed or failed, today or in a carried run.
-- A station is handed only a step that it can run, and that its tablet's results call for. If that's
-  an optional test, then some grade that's still possible and fits requires it, and is worth more, by at
-  least the test's cost, than any grade that the tablet has earned or would earn by that grade's other tests.
-  No other possible grade that fits would leave more once its own tests were paid for.
+- A station is handed only a step that it can run, and that its tablet's results call for.
 - The bench never has a tablet in two stations. Until it's graded, it's in a station or in the line for
   its next step.
 - A free station that asks for work gets the earliest tablet that it can run in the time left, and that
-  the rules on faults allow. The bench is done just when no station has a tablet, and none could get
-  one, now or after any wait. An idle station is never told to sleep past its next chance. That the
-  code's rules on faults are those in NOTES.md is only tested, apart from the two points below.
+  the rules on faults allow. Of those rules, only the next two are proved.
 - A station is never handed a tablet's step that it has faulted on six times in this shift, or any job
-  within ten minutes of a fault that left it out of service. That the bench is told the right time is
-  only tested.
+  within ten minutes of a fault that left it out of service.
 - Stations never each leave a tablet to the other. While one for its step is in service and has faulted
   on it fewer than three times, the rules on faults let some station take it at once.
+- The bench says that the work is done just when no station has a tablet, and none could get one, now or
+  after any wait. It never tells an idle station to sleep past its next chance. That the stations keep
+  asking for work until then, so that the shift doesn't end early, is only tested.
 
 ## Where the proofs stop
 - A proof can't follow the bench while the stations' tasks share it, so the bench's steps and a task's
@@ -156,6 +157,7 @@ These hold for a plan and a pallet of any size, in a run that doesn't crash.
 - That a printed report, old or new, can be read back, and that every station begins in service.
 - That each station has one task, that idle ones are woken, that the program doesn't crash, and that
   the shift ends. These are tried with tasks in any order, and calls that are lost or late.
+- That the bench is told the right time.
 - That a shift with enough time and no faults grades every tablet.
 - The order of the tests, and that a grade that doesn't fit has no say in it. Time limits and signals.
 - Trying elsewhere first, the waits between tries, when a station goes out of service, and its trials.
