@@ -35,3 +35,44 @@ the input is example/plan.json and one slate-pro, T1.
 5. **Ditto marks in an ignored column can hide a tablet.** Under `serial,model,note`, the lines
    `T2,slate-pro,"` and `T3,slate-pro,"` are valid CSV for one row, with a note of two lines. So T3 isn't in the
    report, and the exit code is 0. Should a cell with a line break be refused?
+
+## 2027-01-07, at c96e40a (a second look, at the same code)
+**No bug found.** This looked where the review above didn't, again on the built program.
+
+- 3,000 random layouts of stations and scripts of faults, on the real clock. A checker written for this review
+  found no overlap, early retry, extra trial or shift that gave up too soon, and the progress matched each report.
+- A shift at `--speed 1`, with a hang and a ten-minute rest. Shifts on a busy core, and with random pauses.
+- 120 signals at random moments. No line of progress or tablet was lost, and each shift's cost added up.
+- Progress and report sharing a file, pipe, terminal or socket, left unread for up to 70 s. The report always
+  came whole, and only a TCP socket lost any progress without a signal (2 lines of 8,000). Ctrl-C in pipelines,
+  and closing the terminal.
+- Blank, repeated, short and huge columns, other encodings, control characters in serials, and JSON values of
+  the wrong type. Each was read rightly, or refused with a clear message, apart from case 4 below.
+- 5,000 models, and 1,000 idle chargers. A step takes 0.03 ms with 80 tests and 10 grades. It takes 0.85 ms with
+  300 tests and 100 grades, where 2,000 tablets weren't done in two minutes, but no real plan seems that large.
+
+### For the owner to decide
+None of these breaks a rule, but each could hurt. Unless it says otherwise, the input is example/plan.json,
+one slate-pro, T1, and the script `{}`.
+
+1. **Ctrl-C loses the shift if the report is piped.** Run seven tablets with `--speed 3600 | tee report.json`,
+   and press Ctrl-C after a second. That ends `tee` too, so the file is empty, and the runs (5,375 cents) can't be
+   carried over. The program says that the report was lost. With `> report.json` or `tee -i`, it's whole. Carrying
+   a report over into its own file also empties it, as README.md warns. Should an option write the report to a file?
+2. **A test that no shift has time for is accepted.** Make cosmetic take 28,800 seconds, the shift's own length.
+   T1 has earned B, but is `out_of_time`. Carried over twice more, it's the same, with no new run and no hint that
+   it can never finish. Should a plan be refused if a step takes the whole shift or longer?
+3. **Finishing the leftovers forgets the rest of the pallet.** With a limit of 1,255, run seven tablets for
+   5,400 seconds, which grades five. Carry that over to an empty pallet, and then carry the new report over to the
+   first pallet, for a full shift. The five start again, for 6,275 cents, so each has cost twice its limit, though
+   its row shows 1,255. Should a report keep the runs of tablets that have left?
+4. **An invisible character makes one tablet into two.** Leave T1 unfinished, and carry it over to a pallet where
+   its serial ends in a no-break space (U+00A0), as pasted text may. Two rows that look like T1 are graded A, and
+   the exit code is 0. An ordinary space there is refused. Should this be, and a zero-width one too?
+5. **A tablet can fail a mandatory test and still be resold.** Take battery out of B's `requires`, and give T1
+   that defect. It's B, for resale, with exit code 0. README.md says so, but whoever writes a plan could take
+   `mandatory` to mean "must pass". Should a resale grade that leaves out a mandatory test be refused?
+6. **Pausing the program can blame a sound station.** Run 300 tablets on 60 stations at `--speed 3600`, and send
+   SIGSTOP and SIGCONT about 60 times, with pauses of 0.1 to 0.5 s. One shift in six had a `no_answer`, which is
+   paid for, though the script has no faults. At `--speed 100000000`, five in six did. No grade changed, and a
+   busy core alone caused none. Should time that the program spends paused count against a station?
