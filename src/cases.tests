@@ -760,3 +760,29 @@ test "the first shift's script will do for finishing its leftovers" with scenari
       """)
   })
 }
+
+// Every step takes 200 seconds.
+fn even_plan() -> Text {
+  carry_plan.replace(": 100}", ": 200}").replace(": 300}", ": 200}")
+}
+
+fn expect_pallet_refusal(pallet: Str, message: Str) {
+  with_files(even_plan(), pallet, "\{}", () => {
+    expect run_command("plan pallet script --speed 1000 --quiet")
+      == CommandResult { exit_code: 2, stderr: "grading-bench: pallet: {message}\n" }
+  })
+}
+
+test "ditto marks that would hide a tablet are refused" with scenarios {
+  expect_pallet_refusal(
+    "serial,model,note\nT1,pro,cracked\nT2,pro,\"\nT3,pro,\"\nT4,pro,ok\n",
+    "a cell that begins on line 3 has a line break in it (look for a stray quote)",
+  )
+}
+
+test "a line break in a column's name is refused" with scenarios {
+  expect_pallet_refusal(
+    "serial,model,\"note\r\nT1,pro,10\"\r\nT2,pro,ok\r\n",
+    "a cell that begins on line 1 has a line break in it (look for a stray quote)",
+  )
+}
