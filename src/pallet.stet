@@ -16,12 +16,24 @@ spec fn are_listed(units: [Unit], rows: [Row], plan: Plan) -> Bool {
   }
 }
 
+spec fn are_on_one_line(cells: [List<u8>]) -> Bool {
+  every cell in cells { not cell.has('\n') and not cell.has('\r') }
+}
+
+// No cell has a line break, even in a column that's ignored or in the column names.
+spec fn has_one_line_per_row(text: [u8]) -> Bool {
+  every cells in csv.table_of(csv.without_bom(text, true), ',') { are_on_one_line(cells) }
+}
+
 pub fn parse(text: Str, plan: Plan) -> List<Unit> {
   claim if succeeds {
     any csv.decode<Row>(read, _, _) returned rows {
       read == text and are_listed(result, rows, plan)
     }
   }
+
+  // No line is read as part of another.
+  claim if succeeds { has_one_line_per_row(text) }
 
   // No serial is on the pallet twice.
   claim if succeeds { are_distinct(result.map(unit => unit.serial)) }

@@ -24,3 +24,39 @@ test "each tablet is graded by its own model's values" {
   units = parse("serial,model\na,slate-kids\nb,slate-pro\n", example_plan())
   expect units.map(unit => unit.rules.grades[0].cents) == [3000, 32000]
 }
+
+// What a person might type in a column that's ignored. A sound one is a whole cell on one line.
+table Note | typed: Str   | is_sound: Bool {
+  empty    | ""           | true
+  word     | "cracked"    | true
+  comma    | `"a, b"`     | true
+  inches   | `"10"" pad"` | true
+  quote    | `""""`       | true
+  ditto    | `"`          | false
+  opening  | `"a`         | false
+  closing  | `10"`        | false
+  lf       | "\"a\nb\""   | false
+  cr       | "\"a\rb\""   | false
+  bare_cr  | "a\rb"       | false
+}
+
+data Line { note: Note, follows_blank: Bool, ends_in_crlf: Bool }
+type Lines = List<Line> where 1 <= it.size <= 5
+
+// The first of `lines` has the column names.
+test "each line is a tablet of its own, or the first that isn't is named" (lines: Lines) {
+  var text = "", listed = List<Text>(), first_unsound: Int? = none
+  for at, line in lines {
+    ending = if line.ends_in_crlf { "\r\n" } else { "\n" }
+    if line.follows_blank { text.add(ending) }
+    if not line.note.is_sound and first_unsound is none { first_unsound = text.count("\n") + 1 }
+    if at > 0 { listed.push("T{at}") }
+    cells = if at == 0 { "serial,model" } else { "T{at},slate-pro" }
+    text.add("{cells},{line.note.typed}{ending}")
+  }
+
+  match first_unsound {
+    none => expect serials(text) == listed.join(" ")
+    some(number) => expect "{serials(text)} ".contains(" line {number} ")
+  }
+}
