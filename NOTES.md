@@ -29,6 +29,7 @@
     long shift would give it. No step that has passed or failed is run again.
 12. No carried run is lost or changed, and no unfinished tablet is left behind.
 13. An optional test starts only for a grade that fits the tablet's spending limit.
+14. No line of a pallet is read as part of another.
 
 ## Other rules
 ### Grades and tests
@@ -117,3 +118,5 @@ Minutes are shift time, and count from the end of the fault.
   second Ctrl-C or a kill ends it at once.
 - Names are compared exactly. A repeated name, an unknown name or JSON field, a missing value and a
   step that no station runs are refused before the shift begins. The pallet's other columns are ignored.
+- A cell with a line break is named ahead of any other mistake in the pallet, unless the CSV is malformed
+  before it. Lines are counted by their LFs, blank ones included.

@@ -26,7 +26,10 @@ It exits with 0 if every tablet was graded, 1 if some are unfinished, 2 for a mi
 - `stations`, each with the `steps` that it can run on one tablet at a time.
 - `spending_limit_cents`, if you want a limit on what each tablet may cost.
 
-**The pallet** ([example](example/pallet.csv)) has the columns `serial` and `model`.
+**The pallet** ([example](example/pallet.csv)) has the columns `serial` and `model`. Others are ignored.
+- No cell may have a line break (LF or CR) in it, even in an ignored column or a column's name, since a stray
+  quote such as a ditto mark would hide the tablets below it. The refusal gives the line on which that cell
+  begins. Quoted cells with commas or doubled quotes are fine.
 
 **The stand-ins' script** ([example](example/stand-ins.json)) has `defects`, the steps that each
 tablet fails, and `faults`. A fault makes a station answer with an `error`, or `hang`, from its

@@ -38,6 +38,10 @@ pub fn parse(text: Str, plan: Plan) -> List<Unit> {
   // No serial is on the pallet twice.
   claim if succeeds { are_distinct(result.map(unit => unit.serial)) }
 
+  if find_line_break(text) is some(line) {
+    refuse("a cell that begins on line {line} has a line break in it (look for a stray quote)")
+  }
+
   rows = csv.decode<Row>(text, ',') catch e { refuse("{e}") }
   refuse_repeats("the serial", rows.map(row => copy row.serial))
   rows.map(row => {
@@ -45,4 +49,31 @@ pub fn parse(text: Str, plan: Plan) -> List<Unit> {
       else refuse("\"{row.serial}\" is a \"{row.model}\", which has no values in the plan")
     Unit.new(row.serial, row.model, rules)
   })
+}
+
+// The line on which the first cell with a line break begins, which is also its row's first line.
+// Any other mistake in the CSV ends the search, and is left for `csv.decode` to describe.
+fn find_line_break(text: Str) -> Size? {
+  spec body = csv.without_bom(text, true)
+  spec max_cells = csv.reader(text, ',').max_cells
+  claim if result is none and csv.is_table(body, ',', max_cells) { has_one_line_per_row(text) }
+
+  var reader = csv.reader(text, ',')
+  loop {
+    invariant if csv.is_table(body, ',', max_cells) {
+      csv.is_table(reader.remaining(), ',', max_cells)
+    }
+
+    invariant if every cells in csv.table_of(reader.remaining(), ',') { are_on_one_line(cells) } {
+      has_one_line_per_row(text)
+    }
+
+    has_row = reader.next() catch e {
+      // A stray quote can make a mistake of a later line, which isn't the one to mend.
+      return if e.line > reader.line { reader.line } else { none }
+    }
+
+    if not has_row { return none }
+    if reader.row.any(cell => cell.has('\n') or cell.has('\r')) { return reader.line }
+  }
 }

@@ -20,6 +20,15 @@ test "a blank serial, a missing column and an empty file are refused" {
   expect parse(text, example_plan()) fails Invalid { .. }
 }
 
+test "a line break is named ahead of another mistake, even one that its quote makes" {
+  text = each(
+    "serial,model,note\n,slab\nT2,slate-pro,\"\nT3,slate-pro,\"\n",
+    "serial,model,note\nT1,slate-pro,\nT2,slate-pro,\"\nT3,slate-pro,\"a, b\"\n",
+  )
+
+  expect serials(text).starts_with("a cell that begins on line 3 has a line break")
+}
+
 test "each tablet is graded by its own model's values" {
   units = parse("serial,model\na,slate-kids\nb,slate-pro\n", example_plan())
   expect units.map(unit => unit.rules.grades[0].cents) == [3000, 32000]
