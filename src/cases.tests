@@ -786,3 +786,24 @@ test "a line break in a column's name is refused" with scenarios {
     "a cell that begins on line 1 has a line break in it (look for a stray quote)",
   )
 }
+
+fn charged_report(serial: Str) -> Text {
+  `
+    {"graded": [], "unfinished": [
+      {"serial": "SERIAL", "model": "pro", "waiting_for": "wipe", "reason": "out_of_time",
+       "possible_grades": ["A", "B", "salvage"], "wiped": false, "carried_runs": 0, "runs": [
+        {"step": "charge", "station": "charger", "outcome": "passed", "cents": 5}
+      ]}
+    ], "stations_out_of_service": []}
+    `.replace("SERIAL", serial)
+}
+
+test "a second report to carry over is refused" with scenarios {
+  with_files(even_plan(), "serial,model\n", "\{}", () => {
+    write_file("a", charged_report("A1"))
+    write_file("b", charged_report("B1"))
+    ended = run_command("plan pallet script --carry-over=a --carry-over b --speed 1000 --quiet")
+    expect ended.exit_code == 2 and ended.stdout == ""
+    expect ended.stderr.contains("--carry-over can be given only once")
+  })
+}
