@@ -209,6 +209,45 @@ test "a report that can't be read is refused" with scenarios {
   })
 }
 
+// Each report has one unfinished tablet, whose serial is the file's name.
+type ReportName = a | b
+data Mention { report: ReportName, is_joined: Bool, comes_first: Bool }
+type Mentions = List<Mention> where it.size <= 3
+
+test "no report that's named is passed over" (mentions: Mentions) with scenarios {
+  with_example(() => {
+    write_file("script", "\{}")
+    write_file("plan", plan_text.replace("28800", "1300"))
+    for name in ReportName.all {
+      write_file("pallet", "serial,model\n{name},slate-pro\n")
+      write_file("{name}", run_command(inputs).stdout)
+    }
+
+    var command = copy inputs
+    for mention in mentions {
+      option = "--carry-over{if mention.is_joined { "=" } else { " " }}{mention.report}"
+      command = if mention.comes_first { "{option} {command}" } else { "{command} {option}" }
+    }
+
+    write_file("pallet", "serial,model\n")
+    ended = run_command(command)
+    if ended.exit_code == 2 {
+      expect mentions.size > 1 and ended.stdout == "" and ended.stderr.contains("--carry-over")
+    } else {
+      expect read_report(ended.stdout).unfinished.map(row => copy row.serial)
+        == mentions.map(mention => "{mention.report}")
+    }
+  })
+}
+
+test "any other option may be repeated, and its last value counts" with scenarios {
+  with_example(() => {
+    began = Clock.monotonic()
+    expect run_command("{inputs} --speed 1 --quiet --speed=3600 --quiet").exit_code == 0
+    expect Clock.monotonic() - began < 10s
+  })
+}
+
 test "the script may give defects to a tablet that has left, but not to an unknown one"
     with scenarios {
   with_example(() => {
