@@ -29,7 +29,7 @@
     long shift would give it. No step that has passed or failed is run again.
 12. No carried run is lost or changed, and no unfinished tablet is left behind.
 13. An optional test starts only for a grade that fits the tablet's spending limit.
-14. No line of a pallet is read as part of another.
+14. No line of a pallet is read as part of another, and no report that's named is passed over.
 
 ## Other rules
 ### Grades and tests
@@ -116,6 +116,7 @@ Minutes are shift time, and count from the end of the fault.
 - Nothing is saved during a shift. SIGINT, SIGTERM and SIGHUP still give the whole report, however long
   its reader takes, and the program then ends by that signal. That goes for one during a wait too. A
   second Ctrl-C or a kill ends it at once.
+- Any option but `--carry-over` may be repeated, and its last value counts.
 - Names are compared exactly. A repeated name, an unknown name or JSON field, a missing value and a
   step that no station runs are refused before the shift begins. The pallet's other columns are ignored.
 - A cell with a line break is named ahead of any other mistake in the pallet, unless the CSV is malformed

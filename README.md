@@ -76,6 +76,8 @@ for again. Here a shift of one hour leaves some tablets unfinished, and the next
 
 Send the new report to a new file. The shell would empty the old one before it was read.
 
+Only one report can be carried over. Giving the option more than once is refused, even for the same file.
+
 - A tablet on the pallet that's in the report begins with its runs. The report's other unfinished tablets
   go ahead of the pallet's, and its other graded ones have left. So you can resume the same pallet, begin a
   new one, or finish the leftovers with one that has only the line `serial,model`.

@@ -128,7 +128,19 @@ fn complain(exit_code: u8, message: Str) -> u8 {
   io.report(exit_code, "grading-bench: {system.unquoted_line(message)}")
 }
 
+// `cli.read` keeps only an option's last value, and a List would have --help invite repeats. Up to
+// a `--`, it takes any argument that looks like an option for one.
+fn count_carry_overs() -> Int {
+  Env.args()
+    .split_where(arg => arg == "--")[0]
+    .count(arg => arg == "--carry-over" or arg.starts_with("--carry-over="))
+}
+
 fn main() -> u8 {
   options = cli.read<Options>("grading-bench") catch e { return cli.report(e) }
+  if count_carry_overs() > 1 {
+    return complain(bad_input, "--carry-over can be given only once")
+  }
+
   run(options) catch Invalid(invalid) { complain(bad_input, invalid.message) }
 }

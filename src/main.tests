@@ -240,6 +240,14 @@ test "no report that's named is passed over" (mentions: Mentions) with scenarios
   })
 }
 
+test "a file whose name looks like the option isn't a second report" with scenarios {
+  with_example(() => {
+    write_file("--carry-over", run_command(inputs).stdout)
+    write_file("--carry-over=", example_script)
+    expect run_command("--carry-over=--carry-over plan pallet -- --carry-over=").exit_code == 0
+  })
+}
+
 test "any other option may be repeated, and its last value counts" with scenarios {
   with_example(() => {
     began = Clock.monotonic()
