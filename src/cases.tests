@@ -807,3 +807,47 @@ test "a second report to carry over is refused" with scenarios {
     expect ended.stderr.contains("--carry-over can be given only once")
   })
 }
+
+test "a serial that ends in a no-break space isn't taken for another tablet" with scenarios {
+  with_files(even_plan(), "serial,model\nT1\u{a0},pro\n", "\{}", () => {
+    write_file("earlier", charged_report("T1"))
+    message =
+      "the serial \"T1\u{a0}\" has U+00A0 in it, but may only have characters from space to ~"
+    expect run_command("plan pallet script --carry-over earlier --speed 1000 --quiet")
+      == CommandResult { exit_code: 2, stderr: "grading-bench: pallet: {message}\n" }
+  })
+}
+
+test "a zero-width space is refused even in the row of a tablet that has left" with scenarios {
+  expect_refusal(
+    "serial,model\nT1,kids\n",
+    short_shift_report.replace("T1", `T\u200b1`),
+    "the serial \"T\u{200b}1\" has U+200B in it, but may only have characters from space to ~",
+  )
+}
+
+test "other cells may have any character, and a pallet a byte-order mark" with scenarios {
+  pallet = "\u{feff}serial,model,note\r\n"
+    + "T 1~,pro,\"écran rayé,\u{a0}10\"\" case\"\r\n"
+    + "T2,bébé,\"\"\"\"\r\n"
+    + "\"T,3\",pro,\"\"\"\"\r\n"
+  with_files(even_plan().replace("kids", "bébé"), pallet, "\{}", () => {
+    expect_report(speed: 1000, exit_code: 0, """
+      T 1~ pro, wiped: A resale 32000c
+        charger charge passed 5c
+        wiper wipe passed 150c
+        rig board passed 250c
+        rig cosmetic passed 600c
+      T2 bébé, wiped: B resale 2500c
+        charger charge passed 5c
+        wiper wipe passed 150c
+        rig board passed 250c
+        dropped cosmetic cannot_repay_cost
+      T,3 pro, wiped: A resale 32000c
+        charger charge passed 5c
+        wiper wipe passed 150c
+        rig board passed 250c
+        rig cosmetic passed 600c
+      """)
+  })
+}
