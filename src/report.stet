@@ -2,6 +2,7 @@
 import json { Json }
 import ./bench { Bench }
 import ./grading { Cents, Grade, Outlet }
+import ./input { is_plain }
 import ./plan { Plan }
 import ./unit { Run, Unit, shows_pass }
 
@@ -90,6 +91,10 @@ pub fn of(plan: Plan, done: Bench, was_stopped: Bool) -> Report {
     == done.units.filter(unit => unit.next is :award(_)).map(unit => unit.serial)
   claim result.unfinished.map(row => row.serial)
     == done.units.filter(unit => unit.next is :run(_)).map(unit => unit.serial)
+
+  // No serial has a character that can't be seen, or that could pass for another.
+  claim every row in result.graded { is_plain(row.serial) }
+  claim every row in result.unfinished { is_plain(row.serial) }
 
   // Whatever is listed for resale is listed with its confirmed wipe.
   claim every row in result.graded {

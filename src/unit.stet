@@ -1,5 +1,6 @@
 // One tablet on its way through the bench. Its results change only here.
 import ./grading { Decision, Results, Rules, Spending, Step, Verdict, charge, wipe }
+import ./input { is_plain }
 
 // How a step ended. Only the first two say anything about the tablet.
 pub type Outcome = passed | failed | station_error | no_answer | interrupted
@@ -106,6 +107,7 @@ pub type Unit {
   // Where it stood at the start of the shift, and after each verdict since.
   stages: ProofOnly<List<Stage>>,
 }
+  claim is_plain(@serial)
   claim @carried_runs <= @runs.size
   claim @spent == spending(@runs)
   // What happens next depends only on the verdicts and their cost, and never on the faults.
@@ -175,7 +177,7 @@ pub spec fn are_same_tablets(a: [Unit], b: [Unit]) -> Bool {
 
 // `carried` is the runs that it had in earlier shifts.
 pub fn Unit.new(serial: Str, model: Str, rules: Frozen<Rules>, carried: [Run] = []) -> Unit {
-  proved require are_in_order(carried)
+  proved require is_plain(serial) and are_in_order(carried)
 
   claim result.serial == serial and result.model == model and result.rules == rules
   claim result.runs == carried and result.carried_runs == carried.size
