@@ -30,6 +30,7 @@
 12. No carried run is lost or changed, and no unfinished tablet is left behind.
 13. An optional test starts only for a grade that fits the tablet's spending limit.
 14. No line of a pallet is read as part of another, and no report that's named is passed over.
+15. Every serial in a report has only the characters from space to `~`.
 
 ## Other rules
 ### Grades and tests
@@ -89,7 +90,8 @@ Minutes are shift time, and count from the end of the fault.
 
 ### Carrying over
 - Any report that the program has printed can be carried over, however large, with or without
-  `carried_runs`. One that lacks any other field, or has an unknown one, isn't a whole report.
+  `carried_runs`, unless it breaks rule 15. One that lacks any other field, or has an unknown one, isn't a
+  whole report.
 - A tablet on the pallet that's in the report, graded or unfinished, begins with all of that row's runs.
 - The report's unfinished tablets that aren't on the pallet go ahead of the pallet's, in the report's order,
   and count as on the pallet for every rule. Its graded ones that aren't on the pallet aren't reported.

@@ -30,6 +30,9 @@ It exits with 0 if every tablet was graded, 1 if some are unfinished, 2 for a mi
 - No cell may have a line break (LF or CR) in it, even in an ignored column or a column's name, since a stray
   quote such as a ditto mark would hide the tablets below it. The refusal gives the line on which that cell
   begins. Quoted cells with commas or doubled quotes are fine.
+- A serial may have only the characters from space to `~`, and no space at either end. For any other
+  character, the refusal gives the serial and the first one's code, such as `U+00A0` for a no-break space.
+  Models and other names may have any character, and the file may begin with a byte-order mark.
 
 **The stand-ins' script** ([example](example/stand-ins.json)) has `defects`, the steps that each
 tablet fails, and `faults`. A fault makes a station answer with an `error`, or `hang`, from its
@@ -84,6 +87,8 @@ Only one report can be carried over. Giving the option more than once is refused
 - **Carried runs are believed as written.** Runs in an order that the bench couldn't have made are refused,
   but a failed wipe that someone has edited into a pass can clear a tablet for resale.
 - Nothing else in the report is believed. Today's plan decides the grades, and the tests still worth running.
+- Every row's serial has to be one that a pallet could have, even if its tablet has left. If an older report
+  is refused for that, correct the serial in it by hand.
 - The script may give defects to any tablet in the report, even one that has left.
 - Faults start afresh. The progress and the summary's cost cover only this shift's runs.
 

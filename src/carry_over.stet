@@ -1,6 +1,6 @@
 // Reads an earlier shift's report, and puts its work together with today's pallet.
 import json
-import ./input { Name, are_distinct, refuse, refuse_repeats }
+import ./input { Name, are_distinct, is_plain, refuse, refuse_repeats, refuse_strays }
 import ./plan { Plan }
 import ./report { Report }
 import ./unit { Run, Unit, are_in_order }
@@ -68,9 +68,10 @@ spec fn are_resumed(units: [Unit], rows: [Row], pallet: [Unit]) -> Bool {
   }
 }
 
-// No serial is there twice, and every row has runs that the bench could have made.
+// No serial is there twice, and every row has a plain one and runs that the bench could have made.
 spec fn are_credible(rows: [Row]) -> Bool {
-  are_distinct(rows.map(row => row.serial)) and every row in rows { are_in_order(row.runs) }
+  are_distinct(rows.map(row => row.serial))
+    and every row in rows { is_plain(row.serial) and are_in_order(row.runs) }
 }
 
 // The unfinished tablets that aren't on the pallet come first, and then the pallet's.
@@ -137,6 +138,7 @@ fn serial_at(text: [u8], path: Str) -> Text? {
 fn check_rows(rows: [Row]) {
   claim if succeeds { are_credible(rows) }
 
+  for row in rows { refuse_strays(row.serial) }
   refuse_repeats("the serial", rows.map(row => copy row.serial))
   for row in rows {
     if Name.of(row.serial) is none { refuse("\"{row.serial}\" can't be a serial") }

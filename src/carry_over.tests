@@ -77,8 +77,10 @@ test "a report from before there were carried runs will do" {
   expect carry(earlier.replace(`"carried_runs": 1,`, ""), "a") == "b 2 battery, a 2 battery"
 }
 
+type Serial = Name where it.bytes.all(byte => ' ' <= byte <= '~')
+
 test "any name or cost that can be printed is read back" (
-  serial: Name,
+  serial: Serial,
   station: Text,
   cents: Cents,
 ) {
@@ -121,6 +123,12 @@ test "a serial that's repeated, or that no pallet could have, is refused" {
 
   expect carry(earlier) == `the serial "a" is listed twice`
   expect carry(printed([], [unfinished("a ", "")]), "a") == `"a " can't be a serial`
+}
+
+test "a stray character in any row's serial is refused, with its code" {
+  (serial, code) = each(("a\u{a0}", "U+00A0"), ("a\n", "U+000A"), (" \u{200b}é", "U+200B"))
+  earlier = each(printed([graded(serial, "")], []), printed([], [unfinished(serial, "")]))
+  expect carry(earlier, "a").starts_with("the serial \"{serial}\" has {code} in it")
 }
 
 test "a tablet's model has to be the pallet's, or have values if it's joining" {

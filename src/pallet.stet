@@ -1,10 +1,15 @@
 // Reads the list of tablets on the pallet.
 import csv
-import ./input { Name, are_distinct, refuse, refuse_repeats }
+import ./input { Name, are_distinct, find_stray, refuse, refuse_repeats, refuse_strays }
 import ./plan { Plan }
 import ./unit { Unit }
 
-data Row is csv.Csv { serial: Name, model: Text }
+// One with a stray character, even a tab at its end, is left for `refuse_strays` to describe.
+type SerialCell = Text
+  where Name.of(it) is not none or find_stray(it) is not none,
+    "can't be blank, or begin or end with a space"
+
+data Row is csv.Csv { serial: SerialCell, model: Text }
 
 // Each row is one untested tablet, with the rules for its own model.
 spec fn are_listed(units: [Unit], rows: [Row], plan: Plan) -> Bool {
@@ -43,6 +48,7 @@ pub fn parse(text: Str, plan: Plan) -> List<Unit> {
   }
 
   rows = csv.decode<Row>(text, ',') catch e { refuse("{e}") }
+  for row in rows { refuse_strays(row.serial) }
   refuse_repeats("the serial", rows.map(row => copy row.serial))
   rows.map(row => {
     rules = plan.models.get(row.model)

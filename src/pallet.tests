@@ -10,6 +10,7 @@ fn serials(text: Str) -> Text {
 test serials {
   "serial,model\nb,slate-pro\na,slate-kids\n" => "b a"
   "model,reason,serial\r\nslate-pro,\"cracked, a bit\",a\r\n" => "a"
+  "serial,model\n,\na,slate-pro\n"            => "a"
   "serial,model\n"                            => ""
   "serial,model\na,slate-pro\na,slate-kids\n" => `the serial "a" is listed twice`
   "serial,model\na,slab\n"                    => `"a" is a "slab", which has no values in the plan`
@@ -18,6 +19,34 @@ test serials {
 test "a blank serial, a missing column and an empty file are refused" {
   text = each("serial,model\n,slate-pro\n", "serial\na\n", "")
   expect parse(text, example_plan()) fails Invalid { .. }
+}
+
+test "a serial is accepted just when its characters are from space to ~" (drawn: Char) {
+  char = each(drawn, '\u{1f}', ' ', '~', '\u{7f}')
+  serial = "T{char}1"
+  said = serials("serial,model\n\"{serial.replace(`"`, `""`)}\",slate-pro\n")
+  if char is '\n' | '\r' {
+    expect said.contains("line 2")
+  } else if 32 <= Int(char) <= 126 {
+    expect said == serial
+  } else {
+    code = said.trim_prefix("the serial \"{serial}\" has U+").cut(' ').0
+    expect code.parse_digits(16) == Int(char)
+  }
+}
+
+// What's said of a tablet with this serial, though it's listed twice and its model is unknown.
+fn complaint(serial: Str) -> Text {
+  serials("serial,model\n{serial},slab\n{serial},slab\n").cut_text(" in it").0
+}
+
+test complaint {
+  "T1\t"       => "the serial \"T1\t\" has U+0009"
+  "\u{feff}T1" => "the serial \"\u{feff}T1\" has U+FEFF"
+  " Té\u{a0} " => "the serial \" Té\u{a0} \" has U+00E9"
+  "T\u{1f4f1}" => "the serial \"T\u{1f4f1}\" has U+1F4F1"
+  "T1 "        => "serial: can't be blank, or begin or end with a space, on line 2"
+  " T1"        => "serial: can't be blank, or begin or end with a space, on line 2"
 }
 
 test "a line break is named ahead of another mistake, even one that its quote makes" {
