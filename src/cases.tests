@@ -269,11 +269,11 @@ const slow_camera_plan = `
 test "the possible grades are worth at least what's been earned" with scenarios {
   with_files(slow_camera_plan, "serial,model\nT1,pro\nT2,kids\n", "\{}", () => {
     expect_report(speed: 1000, exit_code: 1, """
-      T1 pro, wiped: camera out_of_time, may be A B
+      T1 pro, wiped: camera shift_too_short, may be A B
         charger charge passed 5c
         wiper wipe passed 150c
         rig board passed 250c
-      T2 kids, wiped: camera out_of_time, may be A B fixable
+      T2 kids, wiped: camera shift_too_short, may be A B fixable
         charger charge passed 5c
         wiper wipe passed 150c
         rig board passed 250c
@@ -844,6 +844,43 @@ test "other cells may have any character, and a pallet a byte-order mark" with s
         rig board passed 250c
         dropped cosmetic cannot_repay_cost
       T,3 pro, wiped: A resale 32000c
+        charger charge passed 5c
+        wiper wipe passed 150c
+        rig board passed 250c
+        rig cosmetic passed 600c
+      """)
+  })
+}
+
+test "a step as long as the shift is told from a lack of time, and a longer shift finishes it"
+    with scenarios {
+  plan = even_plan().replace(`600, "seconds": 200`, `600, "seconds": 900`)
+  with_files(plan.replace("28800", "900"), "serial,model\nT1,pro\nT2,kids\nT3,pro\n", "\{}", () => {
+    expect_report(speed: 500, exit_code: 1, """
+      T2 kids, wiped: B resale 2500c
+        charger charge passed 5c
+        wiper wipe passed 150c
+        rig board passed 250c
+        dropped cosmetic cannot_repay_cost
+      T1 pro, wiped: cosmetic shift_too_short, may be A B
+        charger charge passed 5c
+        wiper wipe passed 150c
+        rig board passed 250c
+      T3 pro, wiped: board out_of_time, may be A B salvage
+        charger charge passed 5c
+        wiper wipe passed 150c
+      """)
+
+    earlier = run_command("plan pallet script --speed 500").stdout
+    write_file("plan", plan)
+    write_file("pallet", "serial,model\n")
+    expect_carried(earlier, speed: 1000, exit_code: 0, """
+      T1 pro, wiped, 3 carried: A resale 32000c
+        charger charge passed 5c
+        wiper wipe passed 150c
+        rig board passed 250c
+        rig cosmetic passed 600c
+      T3 pro, wiped, 2 carried: A resale 32000c
         charger charge passed 5c
         wiper wipe passed 150c
         rig board passed 250c
