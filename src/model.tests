@@ -52,6 +52,7 @@ data Row {
   value_cents: Int?,
   dropped: List<Drop> = [],
   waiting_for: Step?,
+  reason: Text?,
   possible_grades: List<Text> = [],
 }
 
@@ -294,6 +295,19 @@ fn World.check_unfinished(self, row: Row, calm: Row) {
   expect row.possible_grades.has(calm.grade else "")
 }
 
+// The model's shifts are never stopped.
+fn PlanFile.check_reason(self, row: Row) {
+  seconds = match row.waiting_for else panic("it's waiting") {
+    :charge => @charge.seconds
+    :wipe => @wipe.seconds
+    else => @tests.first_where(test => test.name.step() == row.waiting_for)?.seconds
+      else panic("it's a test")
+  }
+
+  if row.reason == "station_faults" { return }
+  expect row.reason == if seconds < @shift_seconds { "out_of_time" } else { "shift_too_short" }
+}
+
 fn Listing.rows(self) -> List<Row> { @graded + @unfinished }
 
 fn Listing.row(self, serial: Str) -> Row? { @rows().filter(row => row.serial == serial).pop() }
@@ -335,6 +349,9 @@ fn report_of(
   for row in listing.rows() {
     expect row.runs[..row.carried_runs] == (before.row(row.serial)?.runs else [])
   }
+
+  file = json.decode<PlanFile>(plan) catch _ { panic("the model wrote the plan") }
+  for row in listing.unfinished { file.check_reason(row) }
 
   ended.stdout
 }
@@ -410,6 +427,28 @@ test "several shifts give the grades that one long shift would" (
     last = read_listing(report_of(world.plan(28800), tablets, [], [], earlier))
     world.check_day(tablets, last, long)
     expect last.unfinished.is_empty()
+  })
+}
+
+// A shift that's within a second of the time that a test, a wipe or a charge takes.
+type Offset = Int where -1 <= it <= 1
+
+test "a shift may be too short for a step, and the next still finishes every tablet" (
+  world: World,
+  tablets: Tablets,
+  first: Day,
+  offset: Offset,
+) with scenarios {
+  scenarios.run(main.main, autostart: false, () => {
+    all = List.filled_by(tablets.size, at => at)
+    long = work_shift(world.plan(28800), tablets, [])
+    var earlier = report_of(world.plan(first.seconds), tablets, all, first.breakdowns, none)
+    for seconds in [60, 70, 90, 28800] {
+      earlier = report_of(world.plan(seconds + offset), tablets, all, [], earlier)
+      world.check_day(tablets, read_listing(earlier), long)
+    }
+
+    expect read_listing(earlier).unfinished.is_empty()
   })
 }
 

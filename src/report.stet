@@ -121,6 +121,15 @@ pub fn of(plan: Plan, done: Bench, was_stopped: Bool) -> Report {
     row.reason is :station_faults or (row.reason is :stopped) == was_stopped
   }
 
+  // A tablet is out of time only if another such shift has room for its step.
+  claim every row in result.unfinished {
+    any unit in done.units {
+      row.serial == unit.serial
+        and unit.next is :run(step)
+        and (row.reason is not :out_of_time or step.duration < plan.shift)
+    }
+  }
+
   var graded = List<Graded>(), unfinished = List<Unfinished>()
   for unit in done.units {
     match unit.next {
