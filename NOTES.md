@@ -31,6 +31,7 @@
 13. An optional test starts only for a grade that fits the tablet's spending limit.
 14. No line of a pallet is read as part of another, and no report that's named is passed over.
 15. Every serial in a report has only the characters from space to `~`.
+16. A tablet is `out_of_time` only if its step is shorter than the shift.
 
 ## Other rules
 ### Grades and tests

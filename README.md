@@ -62,9 +62,11 @@ ten minutes, until one gives a result or twelve have faulted. [NOTES.md](NOTES.m
 ## The report
 - `graded` has each tablet's grade, outlet and value, whether it was `wiped`, all its `runs`, and the
   steps that were `dropped`: `cannot_change_grade`, `cannot_repay_cost`, `over_limit` or `would_not_charge`.
-- `unfinished` has each other tablet's runs, the step that it's waiting for, and why: `station_faults`,
-  `out_of_time` or `stopped`. Its `possible_grades` are those that no failure has ruled out, and that
-  are worth at least as much as the best that it has earned.
+- `unfinished` has each other tablet's runs, the step that it's waiting for, and why. That's the first
+  that applies of `station_faults`, `shift_too_short`, `stopped` and `out_of_time`. Its `possible_grades` are
+  those that no failure has ruled out, and that are worth at least as much as the best that it has earned.
+- `shift_too_short` means that the step takes today's whole shift or longer. The report can be carried over
+  like any other, but that tablet needs a plan with a longer shift or a shorter step.
 - Each row's `carried_runs` says how many of its runs, from the first, came from an earlier shift.
 - `stations_out_of_service` names the stations that are out of service when the shift ends.
 

@@ -56,6 +56,7 @@ fn load<T: Owned>(file: cli.File, parse: fn(Str) -> T fails Invalid) -> T {
 fn run(options: Options) -> u8 {
   claim before pallet.parse(_, used) { last plan.parse returned read and identical(used, read) }
   claim before shift.work(used, _, _, _) { last plan.parse returned read and identical(used, read) }
+  claim before report.of(used, _, _) { last plan.parse returned read and identical(used, read) }
   claim before carry_over.parse(_, used, given) {
     last plan.parse returned read
       and identical(used, read)

@@ -41,12 +41,13 @@ pub data Unfinished {
   runs: List<Run>,
 }
 
-pub type Holdup = station_faults | stopped | out_of_time
+pub type Holdup = station_faults | stopped | out_of_time | shift_too_short
 
-table holdup(is_stranded: Bool, was_stopped: Bool) -> Holdup {
-  true  | _     => :station_faults
-  false | true  => :stopped
-  false | false => :out_of_time
+table holdup(is_stranded: Bool, takes_whole_shift: Bool, was_stopped: Bool) -> Holdup {
+  true  | _     | _     => :station_faults
+  false | true  | _     => :shift_too_short
+  false | false | true  => :stopped
+  false | false | false => :out_of_time
 }
 
 // The row has this tablet's own grade, value and runs, and those show all that the grade requires.
@@ -118,15 +119,18 @@ pub fn of(plan: Plan, done: Bench, was_stopped: Bool) -> Report {
   }
 
   claim every row in result.unfinished {
-    row.reason is :station_faults or (row.reason is :stopped) == was_stopped
+    row.reason is :station_faults | :shift_too_short or (row.reason is :stopped) == was_stopped
   }
 
-  // A tablet is out of time only if another such shift has room for its step.
+  // A tablet is out of time only if another such shift has room for its step. If none has, the
+  // report says so, unless it blames a station.
   claim every row in result.unfinished {
     any unit in done.units {
       row.serial == unit.serial
         and unit.next is :run(step)
         and (row.reason is not :out_of_time or step.duration < plan.shift)
+        and (row.reason is :station_faults
+          or (row.reason is :shift_too_short) == (step.duration >= plan.shift))
     }
   }
 
@@ -135,7 +139,7 @@ pub fn of(plan: Plan, done: Bench, was_stopped: Bool) -> Report {
     match unit.next {
       :award(grade) => graded.push(graded_row(plan, unit, grade))
       :run(step) => {
-        reason = holdup(done.is_stranded(unit), was_stopped)
+        reason = holdup(done.is_stranded(unit), step.duration >= plan.shift, was_stopped)
         unfinished.push(unfinished_row(unit, step.name, reason))
       }
     }

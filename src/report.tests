@@ -70,6 +70,25 @@ test "an unfinished tablet has its runs, and no grade" {
   ]
 }
 
+// Why a tablet is still waiting for its charge, of 20 minutes, after this many faults at each
+// charger.
+fn reason(shift: Duration, faults: Int, was_stopped: Bool) -> Holdup {
+  plan = Plan { ..example_plan(), shift }
+  var tablet = samples.carried_tablet("")
+  for _ in 0..faults {
+    for station in ["charger-1", "charger-2"] { tablet.record(station, :no_answer) }
+  }
+
+  of(plan, Bench.new(plan, [tablet]), was_stopped).unfinished[0].reason
+}
+
+test "only a station's faults come before a shift that's too short" {
+  expect reason(each(20m, 20m - 1s), faults: 3, was_stopped: each(false, true)) is :station_faults
+  expect reason(each(20m, 20m - 1s), faults: 2, was_stopped: each(false, true)) is :shift_too_short
+  expect reason(20m + 1s, faults: 2, was_stopped: true) is :stopped
+  expect reason(20m + 1s, faults: 2, was_stopped: false) is :out_of_time
+}
+
 test "a row lists its carried runs first, and counts them" {
   plan = example_plan()
   earlier = "charge passed, wipe passed, sound failed, battery failed"

@@ -22,6 +22,7 @@ expect_count() {
 
 "$PROGRAM" first-plan pallet stand-ins --speed 1000000 --quiet > first || [ $? = 1 ]
 expect_count 10000 '"waiting_for": "cosmetic"' first
+expect_count 10000 '"reason": "shift_too_short"' first
 
 "$PROGRAM" plan pallet stand-ins --carry-over first --speed 1000000 > second 2> progress
 expect_count 10000 '"grade": "A"' second
