@@ -79,6 +79,11 @@ for again. Here a shift of one hour leaves some tablets unfinished, and the next
     tmp/main example/plan.json example/pallet.csv example/stand-ins.json --speed 3600 \
       --carry-over /tmp/monday.json > /tmp/tuesday.json
 
+**Never carry a report over to a pallet with one of its tablets that has been used since.** The bench can't
+tell that from a resumed pallet, so it believes the old wipe and tests. The tablet could be cleared for resale
+with no new run, and with its last user's data on it. Put such a tablet on a pallet that you run without
+that report.
+
 Send the new report to a new file. The shell would empty the old one before it was read.
 
 Only one report can be carried over. Giving the option more than once is refused, even for the same file.
