@@ -1,11 +1,7 @@
 # Notes
 
 ## Open questions about the spec
-- Who pays for a try that faults or is interrupted? The ticket on spending limits counts all of a row's runs
-  as spending. But then one fault could put a grade out of reach, against SPEC.md and rule 3, and so could
-  stopping a shift, against rule 11. So those tries don't count toward the limit, and the cents in a row that
-  has them can add up to more than it. If the limit has to cover them too, should such a tablet get the lower
-  grade, or stay unfinished until the limit is raised?
+None.
 
 ## Rules that must always hold
 1. No tablet is cleared for resale unless its row's runs show a passed wipe, and a pass on every test that
@@ -57,6 +53,7 @@
 ### The spending limit
 - A tablet's spending is the cents of the runs in its row that passed or failed. Carried ones count at what
   was paid then, even for a test that today's plan lacks. It has the limit less that left, or 0 if it's over.
+  A try that faulted or was interrupted is the bench's cost.
 - A grade fits if the tests that it still needs cost no more than what's left. So one that needs only free
   tests always fits. One that doesn't fit plays no part in choosing the next test, but is still possible.
 - Charging, wiping and mandatory tests run whatever is left, and count as spending.

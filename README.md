@@ -107,6 +107,8 @@ These hold for a plan and a pallet of any size, in a run that doesn't crash.
   the mandatory tests are the ones that it marks. Every tablet has the plan's spending limit, or none if it
   gives none. No two stations share a name.
 - Each row of the pallet is one tablet, graded by its own model's values, and no serial is repeated.
+  No cell of an accepted pallet has a line break, so no line is read as part of another.
+- Every serial in a report, printed or carried over, has only the characters from space to `~`.
 - With `--carry-over`, the report's unfinished tablets that aren't on the pallet come first, in its order,
   with today's values. No others are added, and none is there twice. A tablet that's in the report begins
   with just its row's runs, and any other with none.
@@ -119,7 +121,8 @@ These hold for a plan and a pallet of any size, in a run that doesn't crash.
 - A dropped test is `over_limit` just as described above, and never for a tablet that won't charge.
 - An unfinished row's possible grades are just those described above, in the plan's order. Its reason is
   `station_faults` just when each station for its step is out of service or has faulted on that step
-  three times or more in this shift, even if the shift was stopped.
+  three times or more in this shift, even if the shift was stopped. Otherwise it's `shift_too_short` just
+  when its step takes the whole shift or longer, so an `out_of_time` tablet's step is shorter than the shift.
 - The program doesn't stop catching signals until it has printed the report, or failed to. Which signals
   it catches is only tested. A second Ctrl-C still ends it at once, and can cut the report short.
 
@@ -170,7 +173,9 @@ These hold for a plan and a pallet of any size, in a run that doesn't crash.
 - Stet's JSON and CSV readers are trusted, and the proofs that compare shifts use its model of a Map.
 
 ## What's only tested
-- Opening the files, that valid input is accepted, the other refusals, and the steps' times.
+- Opening the files, that valid input is accepted, the other refusals, and reading the shift's length and the
+  steps' times from the plan.
+- That a second `--carry-over` is refused, and the line or the character's code that a refusal gives.
 - That a printed report, old or new, can be read back, and that every station begins in service.
 - That each station has one task, that idle ones are woken, that the program doesn't crash, and that
   the shift ends. These are tried with tasks in any order, and calls that are lost or late.
