@@ -106,18 +106,25 @@ pub fn parse(text: [u8], plan: Plan, pallet: [Unit]) -> Intake {
   listed = resumed(rows, pallet)
   prove are_distinct(ahead.map(unit => unit.serial))
   prove every unit in ahead { not is_listed(pallet, unit.serial) }
-  prove every unit in listed { is_listed(pallet, unit.serial) }
   prove listed.map(unit => unit.serial) == pallet.map(unit => unit.serial)
+  proof joining_repeats_no_serial(ahead, listed, pallet)
+  units = ahead + listed
+  Intake { units, reported: rows.map(row => copy row.serial) }
+}
+
+proof fn joining_repeats_no_serial(ahead: [Unit], listed: [Unit], pallet: [Unit]) {
+  require are_distinct(ahead.map(unit => unit.serial))
+  require every unit in ahead { not is_listed(pallet, unit.serial) }
+  require listed.map(unit => unit.serial) == pallet.map(unit => unit.serial)
+
+  claim if are_distinct(pallet.map(unit => unit.serial)) {
+    are_distinct((ahead + listed).map(unit => unit.serial))
+  }
+
+  prove every unit in listed { is_listed(pallet, unit.serial) }
   prove every one in ahead {
     every other in listed { one.serial != other.serial }
   }
-
-  units = ahead + listed
-  prove if are_distinct(pallet.map(unit => unit.serial)) {
-    are_distinct(units.map(unit => unit.serial))
-  }
-
-  Intake { units, reported: rows.map(row => copy row.serial) }
 }
 
 fn describe_damage(text: [u8], e: json.Error) -> Text {
