@@ -4,7 +4,7 @@
 pub type Name = Text
   where not it.is_empty() and it == it.trim(), "can't be blank, or begin or end with a space"
 
-// Only the characters from space to ~, so that two serials that look alike are the same.
+// Only the characters from space to ~, so that no hidden one can make one serial into two.
 pub spec fn is_plain(serial: Str) -> Bool {
   every byte in serial.bytes { ' ' <= byte <= '~' }
 }

@@ -129,8 +129,8 @@ fn complain(exit_code: u8, message: Str) -> u8 {
   io.report(exit_code, "grading-bench: {system.unquoted_line(message)}")
 }
 
-// `cli.read` keeps only an option's last value, and a List would have --help invite repeats. Up to
-// a `--`, it takes any argument that looks like an option for one.
+// `cli.read` keeps only an option's last value, and for a List, --help would say "can be repeated".
+// It accepts no separate value that looks like an option, so only what follows `--` is left out.
 fn count_carry_overs() -> Int {
   Env.args()
     .split_where(arg => arg == "--")[0]

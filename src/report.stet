@@ -93,7 +93,7 @@ pub fn of(plan: Plan, done: Bench, was_stopped: Bool) -> Report {
   claim result.unfinished.map(row => row.serial)
     == done.units.filter(unit => unit.next is :run(_)).map(unit => unit.serial)
 
-  // No serial has a character that can't be seen, or that could pass for another.
+  // No serial has a character that can't be seen.
   claim every row in result.graded { is_plain(row.serial) }
   claim every row in result.unfinished { is_plain(row.serial) }
 
