@@ -1,65 +1,8 @@
 // The owner's cases, run through the real main on a simulated machine.
-import json
-import server/scenarios { CommandResult, run_command, start_command, wait, write_file }
-import ./main
-import ./report { Report }
-import ./unit { Run }
-
-fn with_files(plan: Str, pallet: Str, script: Str, scene: fn()) {
-  scenarios.run(
-    main.main,
-    autostart: false,
-    files: [("plan", plan), ("pallet", pallet), ("script", script)],
-    scene,
-  )
-}
-
-// The outcomes, in which a run that's repeated is written once, with its count.
-fn describe_runs(runs: [Run]) -> Text {
-  streaks = runs
-    .chunks_by(run => "{run.station} {run.step} {run.outcome} {run.cents}c")
-    .map(same => {
-      run = same[0]
-      count = if same.size > 1 { " x{same.size}" } else { "" }
-      "  {run.station} {run.step} {run.outcome} {run.cents}c{count}"
-    })
-
-  streaks.join("\n")
-}
-
-fn describe_history(wiped: Bool, carried_runs: Size) -> Text {
-  carried = if carried_runs > 0 { ", {carried_runs} carried" } else { "" }
-  if wiped { "wiped{carried}" } else { "not wiped{carried}" }
-}
-
-// All that a report says, in fewer lines.
-fn describe(output: Str) -> Text {
-  findings = json.decode_strict<Report>(output) catch _ { panic("the output is a report") }
-  var lines = List<Text>()
-  for row in findings.graded {
-    history = describe_history(row.wiped, row.carried_runs)
-    lines.push("{row.serial} {row.model}, {history}: {row.grade} {row.outlet} {row.value_cents}c")
-    lines.push(describe_runs(row.runs))
-    for drop in row.dropped { lines.push("  dropped {drop.step} {drop.reason}") }
-  }
-
-  for row in findings.unfinished {
-    history = describe_history(row.wiped, row.carried_runs)
-    possible = row.possible_grades.join(" ")
-    lines.push(
-      "{row.serial} {row.model}, {history}: {row.waiting_for} {row.reason}, may be {possible}"
-    )
-    lines.push(describe_runs(row.runs))
-  }
-
-  for name in findings.stations_out_of_service { lines.push("{name} is out of service") }
-  lines.join("\n")
-}
-
-fn expect_report(speed: Int, exit_code: Int, expected: Str, options: Str = "") {
-  ended = run_command("plan pallet script --speed {speed} --quiet {options}".trim())
-  expect describe(ended.stdout) == expected
-  expect ended.exit_code == exit_code and ended.stderr == ""
+import server/scenarios { run_command, start_command, wait, write_file }
+import ./cases/command {
+  all_pass, describe, expect_carried, expect_refusal, expect_report, inputs, quiet_inputs,
+  with_files,
 }
 
 const one_rig_plan = `
@@ -129,7 +72,7 @@ test "a rest that would outlast the shift isn't waited for" with scenarios {
 
 test "a signal during a rest gives the report, which still blames the station" with scenarios {
   with_files(one_rig_plan, one_tablet, dead_rig, () => {
-    process = start_command("plan pallet script --speed 100 --quiet")
+    process = start_command("{inputs} --speed 100 --quiet")
     wait(4s)
     process.signal(:int)
     expect process.wait_for_exit(1s) == 130
@@ -192,7 +135,7 @@ test "a dead station gets twelve trials" with scenarios {
 test "nine errors in a row on the only rig leave no tablet unfinished" with scenarios {
   pallet = "serial,model\n" + List.filled_by(30, at => "T{at + 1},pro\n").join("")
   with_files(one_rig_plan, pallet, rig_errors(9), () => {
-    ended = run_command("plan pallet script")
+    ended = run_command(inputs)
     expect ended.exit_code == 0
 
     // Two trials fault, and the third passes.
@@ -267,7 +210,7 @@ const slow_camera_plan = `
   `
 
 test "the possible grades are worth at least what's been earned" with scenarios {
-  with_files(slow_camera_plan, "serial,model\nT1,pro\nT2,kids\n", "\{}", () => {
+  with_files(slow_camera_plan, "serial,model\nT1,pro\nT2,kids\n", all_pass, () => {
     expect_report(speed: 1000, exit_code: 1, """
       T1 pro, wiped: camera shift_too_short, may be A B
         charger charge passed 5c
@@ -279,11 +222,6 @@ test "the possible grades are worth at least what's been earned" with scenarios 
         rig board passed 250c
       """)
   })
-}
-
-fn expect_carried(earlier: Str, speed: Int, exit_code: Int, expected: Str) {
-  write_file("earlier", earlier)
-  expect_report(speed, exit_code, expected, "--carry-over earlier")
 }
 
 const carry_plan = `
@@ -445,7 +383,7 @@ const old_report = `
 
 test "today's prices decide, even for a report from an older program and plan" with scenarios {
   plan = carry_plan.replace(`"A": 32000`, `"A": 24500`).replace(`"A": 3000`, `"A": 3200`)
-  with_files(plan, "serial,model\nT1,kids\nT2,pro\n", "\{}", () => {
+  with_files(plan, "serial,model\nT1,kids\nT2,pro\n", all_pass, () => {
     expect_carried(old_report, speed: 1000, exit_code: 0, """
       T1 kids, wiped, 4 carried: A resale 3200c
         charger charge passed 5c
@@ -497,20 +435,14 @@ test "a grade or a wipe that the runs don't show isn't believed" with scenarios 
   })
 }
 
-fn expect_refusal(pallet: Str, earlier: Str, message: Str) {
-  with_files(carry_plan, pallet, "\{}", () => {
-    write_file("earlier", earlier)
-    expect run_command("plan pallet script --carry-over earlier --speed 1000 --quiet")
-      == CommandResult { exit_code: 2, stderr: "grading-bench: earlier: {message}\n" }
-  })
-}
-
 test "a tablet that has changed its model is refused" with scenarios {
-  expect_refusal(
-    "serial,model\nT1,kids\nT2,kids\nT3,pro\n",
-    short_shift_report,
-    `"T2" is a "pro", but the pallet has it as a "kids"`,
-  )
+  with_files(carry_plan, "serial,model\nT1,kids\nT2,kids\nT3,pro\n", all_pass, () => {
+    write_file("earlier", short_shift_report)
+    expect_refusal(
+      "{quiet_inputs} --carry-over earlier",
+      `earlier: "T2" is a "pro", but the pallet has it as a "kids"`,
+    )
+  })
 }
 
 test "a wipe that passed after it had failed is refused" with scenarios {
@@ -518,24 +450,28 @@ test "a wipe that passed after it had failed is refused" with scenarios {
   failed = passed.replace("passed", "failed")
 
   // Only T3's runs end with the wipe.
-  expect_refusal(
-    "serial,model\nN1,pro\n",
-    short_shift_report.replace("{passed}\n", "{failed}, {passed}"),
-    `"T3" has a run of "wipe" after its pass or failure`,
-  )
+  with_files(carry_plan, "serial,model\nN1,pro\n", all_pass, () => {
+    write_file("earlier", short_shift_report.replace("{passed}\n", "{failed}, {passed}"))
+    expect_refusal(
+      "{quiet_inputs} --carry-over earlier",
+      `earlier: "T3" has a run of "wipe" after its pass or failure`,
+    )
+  })
 }
 
 test "a report that was cut short is refused" with scenarios {
-  expect_refusal(
-    "serial,model\nT1,kids\n",
-    short_shift_report.cut_text(` "board"`).0,
-    "isn't a whole report: must be JSON, but ends too soon",
-  )
+  with_files(carry_plan, "serial,model\nT1,kids\n", all_pass, () => {
+    write_file("earlier", short_shift_report.cut_text(` "board"`).0)
+    expect_refusal(
+      "{quiet_inputs} --carry-over earlier",
+      "earlier: isn't a whole report: must be JSON, but ends too soon",
+    )
+  })
 }
 
 test "without the option, each row has a carried_runs of 0, between wiped and runs" with scenarios {
-  with_files(one_rig_plan, one_tablet, each(dead_rig, "\{}"), () => {
-    lines = run_command("plan pallet script").stdout.lines().map(line => line.trim()).join(" ")
+  with_files(one_rig_plan, one_tablet, each(dead_rig, all_pass), () => {
+    lines = run_command(inputs).stdout.lines().map(line => line.trim()).join(" ")
     expect lines.contains(`"wiped": true, "carried_runs": 0, "runs": [`)
   })
 }
@@ -574,7 +510,7 @@ test "a grade that's a cent over the limit is dropped" with scenarios {
 }
 
 test "a grade that uses up the limit exactly is reached" with scenarios {
-  with_files(with_limit(carry_plan, 1005), one_tablet, "\{}", () => {
+  with_files(with_limit(carry_plan, 1005), one_tablet, all_pass, () => {
     expect_report(speed: 1000, exit_code: 0, """
       T1 pro, wiped: A resale 32000c
         charger charge passed 5c
@@ -690,7 +626,7 @@ const dear_wipe_report = `
   `
 
 test "carried runs count toward the limit at what was paid then" with scenarios {
-  with_files(with_limit(carry_plan, 1005), "serial,model\nT2,pro\n", "\{}", () => {
+  with_files(with_limit(carry_plan, 1005), "serial,model\nT2,pro\n", all_pass, () => {
     expect_carried(dear_wipe_report, speed: 1000, exit_code: 0, """
       T1 pro, wiped, 2 carried: B resale 24000c
         charger charge passed 5c
@@ -708,7 +644,7 @@ test "carried runs count toward the limit at what was paid then" with scenarios 
 
 test "carrying a report over with a higher limit brings more tests" with scenarios {
   with_files(with_limit(carry_plan, 1004), mixed_pallet, bad_board, () => {
-    earlier = run_command("plan pallet script").stdout
+    earlier = run_command(inputs).stdout
     write_file("plan", with_limit(carry_plan, 2000))
     expect_carried(earlier, speed: 1000, exit_code: 0, """
       T1 pro, wiped, 3 carried: A resale 32000c
@@ -722,11 +658,8 @@ test "carrying a report over with a higher limit brings more tests" with scenari
 }
 
 test "a negative limit is refused" with scenarios {
-  with_files(with_limit(carry_plan, -1), one_tablet, "\{}", () => {
-    expect run_command("plan pallet script --speed 1000 --quiet") == CommandResult {
-      exit_code: 2,
-      stderr: "grading-bench: plan: \"spending_limit_cents\": must be at least 0\n",
-    }
+  with_files(with_limit(carry_plan, -1), one_tablet, all_pass, () => {
+    expect_refusal(quiet_inputs, `plan: "spending_limit_cents": must be at least 0`)
   })
 }
 
@@ -766,25 +699,24 @@ fn even_plan() -> Text {
   carry_plan.replace(": 100}", ": 200}").replace(": 300}", ": 200}")
 }
 
-fn expect_pallet_refusal(pallet: Str, message: Str) {
-  with_files(even_plan(), pallet, "\{}", () => {
-    expect run_command("plan pallet script --speed 1000 --quiet")
-      == CommandResult { exit_code: 2, stderr: "grading-bench: pallet: {message}\n" }
+test "ditto marks that would hide a tablet are refused" with scenarios {
+  pallet = "serial,model,note\nT1,pro,cracked\nT2,pro,\"\nT3,pro,\"\nT4,pro,ok\n"
+  with_files(even_plan(), pallet, all_pass, () => {
+    expect_refusal(
+      quiet_inputs,
+      "pallet: a cell that begins on line 3 has a line break in it (look for a stray quote)",
+    )
   })
 }
 
-test "ditto marks that would hide a tablet are refused" with scenarios {
-  expect_pallet_refusal(
-    "serial,model,note\nT1,pro,cracked\nT2,pro,\"\nT3,pro,\"\nT4,pro,ok\n",
-    "a cell that begins on line 3 has a line break in it (look for a stray quote)",
-  )
-}
-
 test "a line break in a column's name is refused" with scenarios {
-  expect_pallet_refusal(
-    "serial,model,\"note\r\nT1,pro,10\"\r\nT2,pro,ok\r\n",
-    "a cell that begins on line 1 has a line break in it (look for a stray quote)",
-  )
+  pallet = "serial,model,\"note\r\nT1,pro,10\"\r\nT2,pro,ok\r\n"
+  with_files(even_plan(), pallet, all_pass, () => {
+    expect_refusal(
+      quiet_inputs,
+      "pallet: a cell that begins on line 1 has a line break in it (look for a stray quote)",
+    )
+  })
 }
 
 fn charged_report(serial: Str) -> Text {
@@ -799,31 +731,33 @@ fn charged_report(serial: Str) -> Text {
 }
 
 test "a second report to carry over is refused" with scenarios {
-  with_files(even_plan(), "serial,model\n", "\{}", () => {
+  with_files(even_plan(), "serial,model\n", all_pass, () => {
     write_file("a", charged_report("A1"))
     write_file("b", charged_report("B1"))
-    ended = run_command("plan pallet script --carry-over=a --carry-over b --speed 1000 --quiet")
-    expect ended.exit_code == 2 and ended.stdout == ""
-    expect ended.stderr.contains("--carry-over can be given only once")
+    expect_refusal(
+      "{quiet_inputs} --carry-over=a --carry-over b",
+      "--carry-over can be given only once",
+    )
   })
 }
 
 test "a serial that ends in a no-break space isn't taken for another tablet" with scenarios {
-  with_files(even_plan(), "serial,model\nT1\u{a0},pro\n", "\{}", () => {
+  with_files(even_plan(), "serial,model\nT1\u{a0},pro\n", all_pass, () => {
     write_file("earlier", charged_report("T1"))
     message =
       "the serial \"T1\u{a0}\" has U+00A0 in it, but may only have characters from space to ~"
-    expect run_command("plan pallet script --carry-over earlier --speed 1000 --quiet")
-      == CommandResult { exit_code: 2, stderr: "grading-bench: pallet: {message}\n" }
+    expect_refusal("{quiet_inputs} --carry-over earlier", "pallet: {message}")
   })
 }
 
 test "a zero-width space is refused even in the row of a tablet that has left" with scenarios {
-  expect_refusal(
-    "serial,model\nT1,kids\n",
-    short_shift_report.replace("T1", `T\u200b1`),
-    "the serial \"T\u{200b}1\" has U+200B in it, but may only have characters from space to ~",
-  )
+  with_files(carry_plan, "serial,model\nT1,kids\n", all_pass, () => {
+    write_file("earlier", short_shift_report.replace("T1", `T\u200b1`))
+    expect_refusal(
+      "{quiet_inputs} --carry-over earlier",
+      "earlier: the serial \"T\u{200b}1\" has U+200B in it, but may only have characters from space to ~",
+    )
+  })
 }
 
 test "other cells may have any character, and a pallet a byte-order mark" with scenarios {
@@ -831,7 +765,7 @@ test "other cells may have any character, and a pallet a byte-order mark" with s
     + "T 1~,pro,\"écran rayé,\u{a0}10\"\" case\"\r\n"
     + "T2,bébé,\"\"\"\"\r\n"
     + "\"T,3\",pro,\"\"\"\"\r\n"
-  with_files(even_plan().replace("kids", "bébé"), pallet, "\{}", () => {
+  with_files(even_plan().replace("kids", "bébé"), pallet, all_pass, () => {
     expect_report(speed: 1000, exit_code: 0, """
       T 1~ pro, wiped: A resale 32000c
         charger charge passed 5c
@@ -855,36 +789,41 @@ test "other cells may have any character, and a pallet a byte-order mark" with s
 test "a step as long as the shift is told from a lack of time, and a longer shift finishes it"
     with scenarios {
   plan = even_plan().replace(`600, "seconds": 200`, `600, "seconds": 900`)
-  with_files(plan.replace("28800", "900"), "serial,model\nT1,pro\nT2,kids\nT3,pro\n", "\{}", () => {
-    expect_report(speed: 500, exit_code: 1, """
-      T2 kids, wiped: B resale 2500c
-        charger charge passed 5c
-        wiper wipe passed 150c
-        rig board passed 250c
-        dropped cosmetic cannot_repay_cost
-      T1 pro, wiped: cosmetic shift_too_short, may be A B
-        charger charge passed 5c
-        wiper wipe passed 150c
-        rig board passed 250c
-      T3 pro, wiped: board out_of_time, may be A B salvage
-        charger charge passed 5c
-        wiper wipe passed 150c
-      """)
+  with_files(
+    plan.replace("28800", "900"),
+    "serial,model\nT1,pro\nT2,kids\nT3,pro\n",
+    all_pass,
+    () => {
+      expect_report(speed: 500, exit_code: 1, """
+        T2 kids, wiped: B resale 2500c
+          charger charge passed 5c
+          wiper wipe passed 150c
+          rig board passed 250c
+          dropped cosmetic cannot_repay_cost
+        T1 pro, wiped: cosmetic shift_too_short, may be A B
+          charger charge passed 5c
+          wiper wipe passed 150c
+          rig board passed 250c
+        T3 pro, wiped: board out_of_time, may be A B salvage
+          charger charge passed 5c
+          wiper wipe passed 150c
+        """)
 
-    earlier = run_command("plan pallet script --speed 500").stdout
-    write_file("plan", plan)
-    write_file("pallet", "serial,model\n")
-    expect_carried(earlier, speed: 1000, exit_code: 0, """
-      T1 pro, wiped, 3 carried: A resale 32000c
-        charger charge passed 5c
-        wiper wipe passed 150c
-        rig board passed 250c
-        rig cosmetic passed 600c
-      T3 pro, wiped, 2 carried: A resale 32000c
-        charger charge passed 5c
-        wiper wipe passed 150c
-        rig board passed 250c
-        rig cosmetic passed 600c
-      """)
-  })
+      earlier = run_command("{inputs} --speed 500").stdout
+      write_file("plan", plan)
+      write_file("pallet", "serial,model\n")
+      expect_carried(earlier, speed: 1000, exit_code: 0, """
+        T1 pro, wiped, 3 carried: A resale 32000c
+          charger charge passed 5c
+          wiper wipe passed 150c
+          rig board passed 250c
+          rig cosmetic passed 600c
+        T3 pro, wiped, 2 carried: A resale 32000c
+          charger charge passed 5c
+          wiper wipe passed 150c
+          rig board passed 250c
+          rig cosmetic passed 600c
+        """)
+    },
+  )
 }

@@ -1,36 +1,12 @@
 // These tests run the real main on a simulated machine.
-import json
-import server/scenarios { CommandResult, run_command, start_command, wait, write_file }
-import ./report { Report }
+import server/scenarios { run_command, start_command, wait, write_file }
+import ./cases/command {
+  all_pass, example_script, expect_refusal, grades, holdups, inputs, read_report, with_files,
+}
 import ./samples { plan_text }
 
-const example_pallet: Str = embed "../example/pallet.csv"
-const example_script: Str = embed "../example/stand-ins.json"
-const inputs = "plan pallet script"
-
-fn with_example(scene: fn()) {
-  scenarios.run(
-    main,
-    autostart: false,
-    files: [("plan", plan_text), ("pallet", example_pallet), ("script", example_script)],
-    scene,
-  )
-}
-
-fn read_report(output: Str) -> Report {
-  json.decode_strict<Report>(output) catch _ { panic("the output is a report") }
-}
-
-fn grades(findings: Report) -> Text {
-  findings.graded.map(row => "{row.serial}={row.grade}").join(" ")
-}
-
-fn holdups(findings: Report) -> Text {
-  findings.unfinished.map(row => "{row.serial} {row.waiting_for} {row.reason}").join(", ")
-}
-
 test "the example is graded in spite of its faults" with scenarios {
-  with_example(() => {
+  with_files(() => {
     ended = run_command("{inputs} --speed {each(1, 3600)}")
     expect ended.exit_code == 0
     expect grades(read_report(ended.stdout))
@@ -39,7 +15,7 @@ test "the example is graded in spite of its faults" with scenarios {
 }
 
 test "a dead station leaves unfinished the tablets that need it" with scenarios {
-  with_example(() => {
+  with_files(() => {
     write_file("script", `{"faults": [{"station": "rig-2", "kind": "error"}]}`)
     write_file("pallet", "serial,model\np,slate-pro\nk,slate-kids\n")
     ended = run_command(inputs)
@@ -50,10 +26,10 @@ test "a dead station leaves unfinished the tablets that need it" with scenarios 
 }
 
 test "a short shift grades the first tablets, and lists the rest" with scenarios {
-  with_example(() => {
+  with_files(() => {
     write_file("plan", plan_text.replace("28800", "2990"))
     write_file("pallet", "serial,model\na,slate-pro\nb,slate-kids\nc,slate-pro\n")
-    write_file("script", "\{}")
+    write_file("script", all_pass)
     ended = run_command(inputs)
     findings = read_report(ended.stdout)
     expect ended.exit_code == 1
@@ -61,23 +37,18 @@ test "a short shift grades the first tablets, and lists the rest" with scenarios
   })
 }
 
-fn refusal(message: Str) -> CommandResult {
-  CommandResult { exit_code: 2, stderr: "grading-bench: {message}\n" }
-}
-
 test "a mistake in the input names its file" with scenarios {
-  with_example(() => {
-    expect run_command("plan pallet nowhere") == refusal("nowhere: no such file or folder")
+  with_files(() => {
+    expect_refusal("plan pallet nowhere", "nowhere: no such file or folder")
     expect run_command("{inputs} --speed 0").exit_code == 2
 
     write_file("pallet", "serial,model\na,slab\n")
-    expect run_command(inputs)
-      == refusal(`pallet: "a" is a "slab", which has no values in the plan`)
+    expect_refusal(inputs, `pallet: "a" is a "slab", which has no values in the plan`)
   })
 }
 
 test "a report that nobody reads is an error" with scenarios {
-  with_example(() => {
+  with_files(() => {
     process = start_command(inputs)
     process.close_output()
     expect process.wait_for_exit(8h) == 3
@@ -85,7 +56,7 @@ test "a report that nobody reads is an error" with scenarios {
 }
 
 test "a signal ends the shift, and every tablet is still reported" with scenarios {
-  with_example(() => {
+  with_files(() => {
     write_file("pallet", "serial,model\na,slate-pro\nb,slate-kids\n")
     write_file("script", `{"defects": {"a": ["charge"]}}`)
     process = start_command(inputs)
@@ -101,7 +72,7 @@ test "a signal ends the shift, and every tablet is still reported" with scenario
 }
 
 test "progress and a summary go to standard error, unless it's told to be quiet" with scenarios {
-  with_example(() => {
+  with_files(() => {
     write_file("pallet", "serial,model\na,slate-pro\n")
     write_file("script", `{"defects": {"a": ["wipe", "battery"]}}`)
     lines = run_command(inputs).stderr.lines().map(line => copy line)
@@ -117,7 +88,7 @@ test "progress and a summary go to standard error, unless it's told to be quiet"
 }
 
 test "a station that's taken out of service is announced and reported" with scenarios {
-  with_example(() => {
+  with_files(() => {
     write_file("plan", plan_text.replace(`["battery", "screen", "camera",`, `["camera",`))
     write_file("script", `{"faults": [{"station": "rig-1", "kind": "error"}]}`)
     ended = run_command(inputs)
@@ -130,10 +101,10 @@ test "a station that's taken out of service is announced and reported" with scen
 
 test "the progress and the cost are this shift's, and the other figures the whole report's"
     with scenarios {
-  with_example(() => {
+  with_files(() => {
     write_file("plan", plan_text.replace("28800", "2990"))
     write_file("pallet", "serial,model\na,slate-pro\nb,slate-kids\nc,slate-pro\n")
-    write_file("script", "\{}")
+    write_file("script", all_pass)
     write_file("earlier", run_command(inputs).stdout)
 
     // There's only time for the wipe that c is waiting for.
@@ -150,9 +121,9 @@ test "the progress and the cost are this shift's, and the other figures the whol
 }
 
 test "a shift that's stopped loses nothing that was carried over" with scenarios {
-  with_example(() => {
+  with_files(() => {
     write_file("pallet", "serial,model\na,slate-pro\n")
-    write_file("script", "\{}")
+    write_file("script", all_pass)
     first = start_command(inputs)
     wait(25m)
     first.signal(:int)
@@ -178,7 +149,7 @@ fn write_tight_limit() {
 }
 
 test "a fault doesn't put a grade over the limit" with scenarios {
-  with_example(() => {
+  with_files(() => {
     write_tight_limit()
     script = `{"faults": [{"station": "rig-1", "kind": "KIND", "last_job": 3}]}`
     write_file("script", script.replace("KIND", each("error", "hang")))
@@ -188,9 +159,9 @@ test "a fault doesn't put a grade over the limit" with scenarios {
 }
 
 test "stopping a shift doesn't put a grade over the limit in the next" with scenarios {
-  with_example(() => {
+  with_files(() => {
     write_tight_limit()
-    write_file("script", "\{}")
+    write_file("script", all_pass)
     first = start_command(inputs)
     wait(25m)
     first.signal(:int)
@@ -203,9 +174,8 @@ test "stopping a shift doesn't put a grade over the limit in the next" with scen
 }
 
 test "a report that can't be read is refused" with scenarios {
-  with_example(() => {
-    expect run_command("{inputs} --carry-over nowhere")
-      == refusal("nowhere: no such file or folder")
+  with_files(() => {
+    expect_refusal("{inputs} --carry-over nowhere", "nowhere: no such file or folder")
   })
 }
 
@@ -215,8 +185,8 @@ data Mention { report: ReportName, is_joined: Bool, comes_first: Bool }
 type Mentions = List<Mention> where it.size <= 3
 
 test "no report that's named is passed over" (mentions: Mentions) with scenarios {
-  with_example(() => {
-    write_file("script", "\{}")
+  with_files(() => {
+    write_file("script", all_pass)
     write_file("plan", plan_text.replace("28800", "1300"))
     for name in ReportName.all {
       write_file("pallet", "serial,model\n{name},slate-pro\n")
@@ -241,7 +211,7 @@ test "no report that's named is passed over" (mentions: Mentions) with scenarios
 }
 
 test "a file whose name looks like the option isn't a second report" with scenarios {
-  with_example(() => {
+  with_files(() => {
     write_file("--carry-over", run_command(inputs).stdout)
     write_file("--carry-over=", example_script)
     expect run_command("--carry-over=--carry-over plan pallet -- --carry-over=").exit_code == 0
@@ -249,7 +219,7 @@ test "a file whose name looks like the option isn't a second report" with scenar
 }
 
 test "any other option may be repeated, and its last value counts" with scenarios {
-  with_example(() => {
+  with_files(() => {
     began = Clock.monotonic()
     expect run_command("{inputs} --speed 1 --quiet --speed=3600 --quiet").exit_code == 0
     expect Clock.monotonic() - began < 10s
@@ -258,18 +228,22 @@ test "any other option may be repeated, and its last value counts" with scenario
 
 test "the script may give defects to a tablet that has left, but not to an unknown one"
     with scenarios {
-  with_example(() => {
+  with_files(() => {
     write_file("earlier", run_command(inputs).stdout)
     write_file("pallet", "serial,model\n")
     ended = run_command("{inputs} --carry-over earlier")
     expect ended.exit_code == 0 and read_report(ended.stdout).graded.is_empty()
 
     write_file("script", `{"defects": {"P-1009": ["wipe"]}}`)
-    expect run_command("{inputs} --carry-over earlier")
-      == refusal(`script: "P-1009" has defects, but isn't on the pallet`)
+    expect_refusal(
+      "{inputs} --carry-over earlier",
+      `script: "P-1009" has defects, but isn't on the pallet`,
+    )
 
     write_file("script", `{"defects": {"P-1002": ["wip"]}}`)
-    expect run_command("{inputs} --carry-over earlier")
-      == refusal(`script: the tablet "P-1002" lists "wip", which isn't a step in the plan`)
+    expect_refusal(
+      "{inputs} --carry-over earlier",
+      `script: the tablet "P-1002" lists "wip", which isn't a step in the plan`,
+    )
   })
 }
