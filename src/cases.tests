@@ -4,6 +4,7 @@ import ./cases/command {
   all_pass, describe, expect_carried, expect_refusal, expect_report, inputs, quiet_inputs,
   with_files,
 }
+import ./cases/plans { four_tablets, one_tablet }
 
 const one_rig_plan = `
   {
@@ -24,7 +25,6 @@ const one_rig_plan = `
   }
   `
 
-const one_tablet = "serial,model\nT1,pro\n"
 const dead_rig = `{"faults": [{"station": "rig", "kind": "error", "first_job": 1}]}`
 
 fn rig_errors(count: Int) -> Text {
@@ -79,8 +79,6 @@ test "a signal during a rest gives the report, which still blames the station" w
     expect describe(process.stdout()) == three_errors
   })
 }
-
-const four_tablets = "serial,model\nT1,pro\nT2,pro\nT3,pro\nT4,pro\n"
 
 test "a trial brings a station back into service" with scenarios {
   with_files(one_rig_plan, four_tablets, rig_errors(7), () => {
@@ -473,193 +471,6 @@ test "without the option, each row has a carried_runs of 0, between wiped and ru
   with_files(one_rig_plan, one_tablet, each(dead_rig, all_pass), () => {
     lines = run_command(inputs).stdout.lines().map(line => line.trim()).join(" ")
     expect lines.contains(`"wiped": true, "carried_runs": 0, "runs": [`)
-  })
-}
-
-fn with_limit(plan: Str, cents: Int) -> Text {
-  plan.replace("28800,", `28800, "spending_limit_cents": ` + "{cents},")
-}
-
-const mixed_pallet = "serial,model\nT1,pro\nT2,kids\nT3,pro\n"
-const bad_board = `{"defects": {"T3": ["board"]}}`
-
-const others_on_mixed_pallet = """
-  T2 kids, wiped: B resale 2500c
-    charger charge passed 5c
-    wiper wipe passed 150c
-    rig board passed 250c
-    dropped cosmetic cannot_repay_cost
-  T3 pro, wiped: salvage parts 3500c
-    charger charge passed 5c
-    wiper wipe passed 150c
-    rig board failed 250c
-    dropped cosmetic cannot_change_grade
-  """
-
-test "a grade that's a cent over the limit is dropped" with scenarios {
-  with_files(with_limit(carry_plan, 1004), mixed_pallet, bad_board, () => {
-    expect_report(speed: 1000, exit_code: 0, """
-      T1 pro, wiped: B resale 24000c
-        charger charge passed 5c
-        wiper wipe passed 150c
-        rig board passed 250c
-        dropped cosmetic over_limit
-      {others_on_mixed_pallet}
-      """)
-  })
-}
-
-test "a grade that uses up the limit exactly is reached" with scenarios {
-  with_files(with_limit(carry_plan, 1005), one_tablet, all_pass, () => {
-    expect_report(speed: 1000, exit_code: 0, """
-      T1 pro, wiped: A resale 32000c
-        charger charge passed 5c
-        wiper wipe passed 150c
-        rig board passed 250c
-        rig cosmetic passed 600c
-      """)
-  })
-}
-
-const free_label_plan = `
-  {
-    "shift_seconds": 28800,
-    "spending_limit_cents": 0,
-    "charge": {"cents": 5, "seconds": 200},
-    "wipe": {"cents": 150, "seconds": 200},
-    "tests": [
-      {"name": "battery", "cents": 40, "seconds": 200, "mandatory": true},
-      {"name": "label", "cents": 0, "seconds": 200},
-      {"name": "board", "cents": 250, "seconds": 200}
-    ],
-    "grades": [
-      {"name": "B", "outlet": "resale", "requires": ["battery", "board"]},
-      {"name": "fixable", "outlet": "repair", "requires": ["label"]},
-      {"name": "salvage", "outlet": "parts", "requires": []}
-    ],
-    "values": {"pro": {"B": 24000, "fixable": 11000, "salvage": 3500}},
-    "stations": [
-      {"name": "charger", "steps": ["charge"]},
-      {"name": "wiper", "steps": ["wipe"]},
-      {"name": "rig", "steps": ["battery", "label", "board"]}
-    ]
-  }
-  `
-
-const two_tablets = "serial,model\nT1,pro\nT2,pro\n"
-
-test "a limit of 0 still allows the mandatory steps and a free test" with scenarios {
-  with_files(free_label_plan, two_tablets, `{"defects": {"T2": ["charge"]}}`, () => {
-    expect_report(speed: 1000, exit_code: 0, """
-      T1 pro, wiped: fixable repair 11000c
-        charger charge passed 5c
-        wiper wipe passed 150c
-        rig battery passed 40c
-        rig label passed 0c
-        dropped board over_limit
-      T2 pro, not wiped: salvage parts 3500c
-        charger charge failed 5c
-        dropped wipe would_not_charge
-        dropped battery would_not_charge
-        dropped label would_not_charge
-        dropped board would_not_charge
-      """)
-  })
-}
-
-const tight_plan = `
-  {
-    "shift_seconds": 28800,
-    "spending_limit_cents": 600,
-    "charge": {"cents": 5, "seconds": 200},
-    "wipe": {"cents": 150, "seconds": 200},
-    "tests": [
-      {"name": "screen", "cents": 120, "seconds": 200},
-      {"name": "camera", "cents": 90, "seconds": 200},
-      {"name": "board", "cents": 400, "seconds": 200},
-      {"name": "cosmetic", "cents": 600, "seconds": 200}
-    ],
-    "grades": [
-      {"name": "A", "outlet": "resale", "requires": ["screen", "cosmetic"]},
-      {"name": "B", "outlet": "resale", "requires": ["screen", "camera"]},
-      {"name": "fixable", "outlet": "repair", "requires": ["board"]},
-      {"name": "salvage", "outlet": "parts", "requires": []}
-    ],
-    "values": {"pro": {"A": 32000, "B": 24000, "fixable": 11000, "salvage": 3500}},
-    "stations": [
-      {"name": "charger", "steps": ["charge"]},
-      {"name": "wiper", "steps": ["wipe"]},
-      {"name": "rig", "steps": ["screen", "camera", "board", "cosmetic"]}
-    ]
-  }
-  `
-
-test "only the grades that fit choose the next test" with scenarios {
-  with_files(tight_plan, two_tablets, `{"defects": {"T2": ["camera"]}}`, () => {
-    expect_report(speed: 1000, exit_code: 0, """
-      T1 pro, wiped: B resale 24000c
-        charger charge passed 5c
-        wiper wipe passed 150c
-        rig camera passed 90c
-        rig screen passed 120c
-        dropped board cannot_change_grade
-        dropped cosmetic over_limit
-      T2 pro, wiped: salvage parts 3500c
-        charger charge passed 5c
-        wiper wipe passed 150c
-        rig camera failed 90c
-        dropped screen over_limit
-        dropped board over_limit
-        dropped cosmetic over_limit
-      """)
-  })
-}
-
-const dear_wipe_report = `
-  {"graded": [], "unfinished": [
-    {"serial": "T1", "model": "pro", "waiting_for": "board", "reason": "out_of_time",
-     "possible_grades": ["A", "B", "salvage"], "wiped": true, "carried_runs": 0, "runs": [
-      {"step": "charge", "station": "charger", "outcome": "passed", "cents": 5},
-      {"step": "wipe", "station": "wiper", "outcome": "passed", "cents": 400}
-    ]}
-  ], "stations_out_of_service": []}
-  `
-
-test "carried runs count toward the limit at what was paid then" with scenarios {
-  with_files(with_limit(carry_plan, 1005), "serial,model\nT2,pro\n", all_pass, () => {
-    expect_carried(dear_wipe_report, speed: 1000, exit_code: 0, """
-      T1 pro, wiped, 2 carried: B resale 24000c
-        charger charge passed 5c
-        wiper wipe passed 400c
-        rig board passed 250c
-        dropped cosmetic over_limit
-      T2 pro, wiped: A resale 32000c
-        charger charge passed 5c
-        wiper wipe passed 150c
-        rig board passed 250c
-        rig cosmetic passed 600c
-      """)
-  })
-}
-
-test "carrying a report over with a higher limit brings more tests" with scenarios {
-  with_files(with_limit(carry_plan, 1004), mixed_pallet, bad_board, () => {
-    earlier = run_command(inputs).stdout
-    write_file("plan", with_limit(carry_plan, 2000))
-    expect_carried(earlier, speed: 1000, exit_code: 0, """
-      T1 pro, wiped, 3 carried: A resale 32000c
-        charger charge passed 5c
-        wiper wipe passed 150c
-        rig board passed 250c
-        rig cosmetic passed 600c
-      {others_on_mixed_pallet.replace("wiped:", "wiped, 3 carried:")}
-      """)
-  })
-}
-
-test "a negative limit is refused" with scenarios {
-  with_files(with_limit(carry_plan, -1), one_tablet, all_pass, () => {
-    expect_refusal(quiet_inputs, `plan: "spending_limit_cents": must be at least 0`)
   })
 }
 

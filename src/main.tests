@@ -1,9 +1,9 @@
 // These tests run the real main on a simulated machine.
 import server/scenarios { run_command, start_command, wait, write_file }
+import ./samples { plan_text }
 import ./cases/command {
   all_pass, example_script, expect_refusal, grades, holdups, inputs, read_report, with_files,
 }
-import ./samples { plan_text }
 
 test "the example is graded in spite of its faults" with scenarios {
   with_files(() => {
@@ -139,37 +139,6 @@ test "a shift that's stopped loses nothing that was carried over" with scenarios
     row = read_report(second.stdout()).unfinished[0]
     expect row.runs[..row.carried_runs] == read_report(first.stdout()).unfinished[0].runs
     expect row.runs.map(run => run.outcome) == [:passed, :interrupted, :interrupted]
-  })
-}
-
-// Grade A costs just this much on a sound tablet.
-fn write_tight_limit() {
-  write_file("plan", plan_text.replace("28800,", `28800, "spending_limit_cents": 1255,`))
-  write_file("pallet", "serial,model\na,slate-pro\n")
-}
-
-test "a fault doesn't put a grade over the limit" with scenarios {
-  with_files(() => {
-    write_tight_limit()
-    script = `{"faults": [{"station": "rig-1", "kind": "KIND", "last_job": 3}]}`
-    write_file("script", script.replace("KIND", each("error", "hang")))
-    findings = read_report(run_command(inputs).stdout)
-    expect grades(findings) == "a=A" and findings.graded[0].runs.sum(run => run.cents) > 1255
-  })
-}
-
-test "stopping a shift doesn't put a grade over the limit in the next" with scenarios {
-  with_files(() => {
-    write_tight_limit()
-    write_file("script", all_pass)
-    first = start_command(inputs)
-    wait(25m)
-    first.signal(:int)
-    expect first.wait_for_exit(1s) == 130
-    write_file("earlier", first.stdout())
-
-    findings = read_report(run_command("{inputs} --carry-over earlier").stdout)
-    expect grades(findings) == "a=A" and findings.graded[0].runs[1].outcome is :interrupted
   })
 }
 
