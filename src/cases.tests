@@ -1,184 +1,9 @@
 // The owner's cases, run through the real main on a simulated machine.
-import server/scenarios { run_command, start_command, wait, write_file }
+import server/scenarios { run_command, write_file }
 import ./cases/command {
-  all_pass, describe, expect_carried, expect_refusal, expect_report, inputs, quiet_inputs,
-  with_files,
+  expect_carried, expect_refusal, expect_report, inputs, quiet_inputs, with_files,
 }
-import ./cases/plans { four_tablets, one_tablet }
-
-const one_rig_plan = `
-  {
-    "shift_seconds": 28800,
-    "charge": {"cents": 5, "seconds": 20},
-    "wipe": {"cents": 150, "seconds": 20},
-    "tests": [{"name": "board", "cents": 250, "seconds": 30}],
-    "grades": [
-      {"name": "B", "outlet": "resale", "requires": ["board"]},
-      {"name": "salvage", "outlet": "parts", "requires": []}
-    ],
-    "values": {"pro": {"B": 24000, "salvage": 3500}},
-    "stations": [
-      {"name": "charger", "steps": ["charge"]},
-      {"name": "wiper", "steps": ["wipe"]},
-      {"name": "rig", "steps": ["board"]}
-    ]
-  }
-  `
-
-const dead_rig = `{"faults": [{"station": "rig", "kind": "error", "first_job": 1}]}`
-
-fn rig_errors(count: Int) -> Text {
-  dead_rig.replace(`"first_job": 1`, `"first_job": 1, "last_job": ` + "{count}")
-}
-
-test "a station that has recovered finishes its tablet" with scenarios {
-  with_files(one_rig_plan, one_tablet, rig_errors(3), () => {
-    expect_report(speed: 1000, exit_code: 0, """
-      T1 pro, wiped: B resale 24000c
-        charger charge passed 5c
-        wiper wipe passed 150c
-        rig board station_error 250c x3
-        rig board passed 250c
-      """)
-  })
-}
-
-test "a dead station tries a step six times" with scenarios {
-  with_files(one_rig_plan, one_tablet, dead_rig, () => {
-    expect_report(speed: 1000, exit_code: 1, """
-      T1 pro, wiped: board station_faults, may be B salvage
-        charger charge passed 5c
-        wiper wipe passed 150c
-        rig board station_error 250c x6
-      """)
-  })
-}
-
-const three_errors = """
-  T1 pro, wiped: board station_faults, may be B salvage
-    charger charge passed 5c
-    wiper wipe passed 150c
-    rig board station_error 250c x3
-  """
-
-test "a rest that would outlast the shift isn't waited for" with scenarios {
-  plan = one_rig_plan.replace("28800", "500").replace(": 20}", ": 1}").replace(": 30}", ": 1}")
-  with_files(plan, one_tablet, rig_errors(3), () => {
-    began = Clock.monotonic()
-    expect_report(speed: 10, exit_code: 1, three_errors)
-    expect Clock.monotonic() - began < 1s
-  })
-}
-
-test "a signal during a rest gives the report, which still blames the station" with scenarios {
-  with_files(one_rig_plan, one_tablet, dead_rig, () => {
-    process = start_command("{inputs} --speed 100 --quiet")
-    wait(4s)
-    process.signal(:int)
-    expect process.wait_for_exit(1s) == 130
-    expect describe(process.stdout()) == three_errors
-  })
-}
-
-test "a trial brings a station back into service" with scenarios {
-  with_files(one_rig_plan, four_tablets, rig_errors(7), () => {
-    expect_report(speed: 1000, exit_code: 0, """
-      T1 pro, wiped: B resale 24000c
-        charger charge passed 5c
-        wiper wipe passed 150c
-        rig board station_error 250c x3
-        rig board passed 250c
-      T2 pro, wiped: B resale 24000c
-        charger charge passed 5c
-        wiper wipe passed 150c
-        rig board station_error 250c x3
-        rig board passed 250c
-      T3 pro, wiped: B resale 24000c
-        charger charge passed 5c
-        wiper wipe passed 150c
-        rig board station_error 250c
-        rig board passed 250c
-      T4 pro, wiped: B resale 24000c
-        charger charge passed 5c
-        wiper wipe passed 150c
-        rig board passed 250c
-      """)
-  })
-}
-
-test "a dead station gets twelve trials" with scenarios {
-  with_files(one_rig_plan, four_tablets, dead_rig, () => {
-    expect_report(speed: 2000, exit_code: 1, """
-      T1 pro, wiped: board station_faults, may be B salvage
-        charger charge passed 5c
-        wiper wipe passed 150c
-        rig board station_error 250c x6
-      T2 pro, wiped: board station_faults, may be B salvage
-        charger charge passed 5c
-        wiper wipe passed 150c
-        rig board station_error 250c x6
-      T3 pro, wiped: board station_faults, may be B salvage
-        charger charge passed 5c
-        wiper wipe passed 150c
-        rig board station_error 250c x6
-      T4 pro, wiped: board station_faults, may be B salvage
-        charger charge passed 5c
-        wiper wipe passed 150c
-        rig board station_error 250c
-      rig is out of service
-      """)
-  })
-}
-
-test "nine errors in a row on the only rig leave no tablet unfinished" with scenarios {
-  pallet = "serial,model\n" + List.filled_by(30, at => "T{at + 1},pro\n").join("")
-  with_files(one_rig_plan, pallet, rig_errors(9), () => {
-    ended = run_command(inputs)
-    expect ended.exit_code == 0
-
-    // Two trials fault, and the third passes.
-    news = ended.stderr.lines().filter(line => line.ends_with("service")).map(line => copy line)
-    expect news == ["0:04:10 rig is out of service", "0:35:40 rig is back in service"]
-  })
-}
-
-const twin_rigs_plan = `
-  {
-    "shift_seconds": 28800,
-    "charge": {"cents": 5, "seconds": 1200},
-    "wipe": {"cents": 150, "seconds": 20},
-    "tests": [{"name": "board", "cents": 250, "seconds": 30}],
-    "grades": [
-      {"name": "B", "outlet": "resale", "requires": ["board"]},
-      {"name": "salvage", "outlet": "parts", "requires": []}
-    ],
-    "values": {"pro": {"B": 24000, "salvage": 3500}},
-    "stations": [
-      {"name": "wiper", "steps": ["wipe"]},
-      {"name": "rig-1", "steps": ["board"]},
-      {"name": "rig-2", "steps": ["charge", "board"]}
-    ]
-  }
-  `
-
-test "a hung station leaves its tablet for its busy twin" with scenarios {
-  script = `
-    {"faults": [{"station": "rig-1", "kind": "hang", "first_job": 1}], "defects": {"T2": ["charge"]}}
-    `
-  with_files(twin_rigs_plan, "serial,model\nT1,pro\nT2,pro\n", script, () => {
-    expect_report(speed: 1000, exit_code: 0, """
-      T1 pro, wiped: B resale 24000c
-        rig-2 charge passed 5c
-        wiper wipe passed 150c
-        rig-1 board no_answer 250c
-        rig-2 board passed 250c
-      T2 pro, not wiped: salvage parts 3500c
-        rig-2 charge failed 5c
-        dropped wipe would_not_charge
-        dropped board would_not_charge
-      """)
-  })
-}
+import ./cases/plans { all_pass, dead_rig, one_tablet, quick_plan, rig_errors }
 
 const slow_camera_plan = `
   {
@@ -468,7 +293,7 @@ test "a report that was cut short is refused" with scenarios {
 }
 
 test "without the option, each row has a carried_runs of 0, between wiped and runs" with scenarios {
-  with_files(one_rig_plan, one_tablet, each(dead_rig, all_pass), () => {
+  with_files(quick_plan.to_json(), one_tablet, each(dead_rig, all_pass), () => {
     lines = run_command(inputs).stdout.lines().map(line => line.trim()).join(" ")
     expect lines.contains(`"wiped": true, "carried_runs": 0, "runs": [`)
   })

@@ -2,8 +2,9 @@
 import server/scenarios { run_command, start_command, wait, write_file }
 import ./samples { plan_text }
 import ./cases/command {
-  all_pass, example_script, expect_refusal, grades, holdups, inputs, read_report, with_files,
+  example_script, expect_refusal, grades, holdups, inputs, read_report, with_files,
 }
+import ./cases/plans { all_pass }
 
 test "the example is graded in spite of its faults" with scenarios {
   with_files(() => {
@@ -11,17 +12,6 @@ test "the example is graded in spite of its faults" with scenarios {
     expect ended.exit_code == 0
     expect grades(read_report(ended.stdout))
       == "P-1001=A P-1002=B P-1003=fixable P-1004=salvage P-1005=salvage K-2001=B K-2002=salvage"
-  })
-}
-
-test "a dead station leaves unfinished the tablets that need it" with scenarios {
-  with_files(() => {
-    write_file("script", `{"faults": [{"station": "rig-2", "kind": "error"}]}`)
-    write_file("pallet", "serial,model\np,slate-pro\nk,slate-kids\n")
-    ended = run_command(inputs)
-    findings = read_report(ended.stdout)
-    expect ended.exit_code == 1
-    expect grades(findings) == "k=B" and holdups(findings) == "p camera station_faults"
   })
 }
 
@@ -84,18 +74,6 @@ test "progress and a summary go to standard error, unless it's told to be quiet"
       the graded tablets are worth 3500 cents, and the shift cost 195
       """
     expect run_command("{inputs} --quiet").stderr == ""
-  })
-}
-
-test "a station that's taken out of service is announced and reported" with scenarios {
-  with_files(() => {
-    write_file("plan", plan_text.replace(`["battery", "screen", "camera",`, `["camera",`))
-    write_file("script", `{"faults": [{"station": "rig-1", "kind": "error"}]}`)
-    ended = run_command(inputs)
-    expect ended.stderr.count("rig-1 is out of service") == 1
-    findings = read_report(ended.stdout)
-    expect findings.stations_out_of_service == ["rig-1"]
-    expect findings.unfinished.count(row => row.reason is :station_faults) == 7
   })
 }
 

@@ -9,9 +9,6 @@ import /src/unit { Run }
 const example_pallet: Str = embed "../../example/pallet.csv"
 pub const example_script: Str = embed "../../example/stand-ins.json"
 
-// A script with no defects or faults.
-pub const all_pass = `{}`
-
 // Command lines that name the three files.
 pub const inputs = "plan pallet script"
 pub const quiet_inputs = "plan pallet script --speed 1000 --quiet"

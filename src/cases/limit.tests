@@ -2,11 +2,11 @@
 import server/scenarios { run_command, start_command, wait, write_file }
 import /src/samples { plan_text }
 import ./command {
-  all_pass, expect_carried, expect_refusal, expect_report, grades, inputs, quiet_inputs,
-  read_report, with_files,
+  expect_carried, expect_refusal, expect_report, grades, inputs, quiet_inputs, read_report,
+  with_files,
 }
 import ./plans {
-  Plan, TestEntry, board, cosmetic, one_tablet, repair, resale, salvage, two_tablets,
+  Plan, TestEntry, all_pass, board, cosmetic, one_tablet, repair, resale, salvage, two_tablets,
 }
 
 fn plan_with_limit(cents: Int) -> Text { Plan { spending_limit_cents: cents }.to_json() }

@@ -1,4 +1,4 @@
-// The plans and pallets that the tests of the command start from.
+// The plans, pallets and scripts that the tests of the command start from.
 import json { Json }
 import /src/samples { plan_text }
 
@@ -6,6 +6,16 @@ pub const no_tablets = "serial,model\n"
 pub const one_tablet = "serial,model\nT1,pro\n"
 pub const two_tablets = "serial,model\nT1,pro\nT2,pro\n"
 pub const four_tablets = "serial,model\nT1,pro\nT2,pro\nT3,pro\nT4,pro\n"
+
+// A script with no defects or faults.
+pub const all_pass = `{}`
+
+pub const dead_rig = `{"faults": [{"station": "rig", "kind": "error", "first_job": 1}]}`
+
+// The rig answers its first jobs with an error, and then recovers.
+pub fn rig_errors(count: Int) -> Text {
+  `{"faults": [{"station": "rig", "kind": "error", "first_job": 1, "last_job": ` + "{count}}]}"
+}
 
 pub data Effort { cents: Int, seconds: Int = 200 }
 pub data TestEntry { name: Text, cents: Int, seconds: Int = 200, mandatory: Bool = false }
@@ -70,6 +80,15 @@ pub fn Plan.to_json(self) -> Text {
     values,
     stations: @stations else usual_stations,
   })
+}
+
+// The only test is of the board, and every step is much shorter than a station's rest.
+pub const quick_plan = Plan {
+  charge: Effort { ..charge, seconds: 20 },
+  wipe: Effort { ..wipe, seconds: 20 },
+  tests: [TestEntry { ..board, seconds: 30 }],
+  grades: [resale("B", ["board"]), salvage],
+  values: [("pro", [24000, 3500])],
 }
 
 // The plan in example/, with another length of shift.
