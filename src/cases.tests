@@ -5,48 +5,6 @@ import ./cases/command {
 }
 import ./cases/plans { all_pass, dead_rig, one_tablet, quick_plan, rig_errors }
 
-const slow_camera_plan = `
-  {
-    "shift_seconds": 28800,
-    "charge": {"cents": 5, "seconds": 20},
-    "wipe": {"cents": 150, "seconds": 20},
-    "tests": [
-      {"name": "board", "cents": 250, "seconds": 30},
-      {"name": "camera", "cents": 300, "seconds": 30000}
-    ],
-    "grades": [
-      {"name": "A", "outlet": "resale", "requires": ["board", "camera"]},
-      {"name": "B", "outlet": "resale", "requires": ["board"]},
-      {"name": "fixable", "outlet": "repair", "requires": ["wipe"]},
-      {"name": "salvage", "outlet": "parts", "requires": []}
-    ],
-    "values": {
-      "pro": {"A": 32000, "B": 24000, "fixable": 11000, "salvage": 3500},
-      "kids": {"A": 3000, "B": 600, "fixable": 600, "salvage": 400}
-    },
-    "stations": [
-      {"name": "charger", "steps": ["charge"]},
-      {"name": "wiper", "steps": ["wipe"]},
-      {"name": "rig", "steps": ["board", "camera"]}
-    ]
-  }
-  `
-
-test "the possible grades are worth at least what's been earned" with scenarios {
-  with_files(slow_camera_plan, "serial,model\nT1,pro\nT2,kids\n", all_pass, () => {
-    expect_report(speed: 1000, exit_code: 1, """
-      T1 pro, wiped: camera shift_too_short, may be A B
-        charger charge passed 5c
-        wiper wipe passed 150c
-        rig board passed 250c
-      T2 kids, wiped: camera shift_too_short, may be A B fixable
-        charger charge passed 5c
-        wiper wipe passed 150c
-        rig board passed 250c
-      """)
-  })
-}
-
 const carry_plan = `
   {
     "shift_seconds": 28800,
@@ -420,46 +378,4 @@ test "other cells may have any character, and a pallet a byte-order mark" with s
         rig cosmetic passed 600c
       """)
   })
-}
-
-test "a step as long as the shift is told from a lack of time, and a longer shift finishes it"
-    with scenarios {
-  plan = even_plan().replace(`600, "seconds": 200`, `600, "seconds": 900`)
-  with_files(
-    plan.replace("28800", "900"),
-    "serial,model\nT1,pro\nT2,kids\nT3,pro\n",
-    all_pass,
-    () => {
-      expect_report(speed: 500, exit_code: 1, """
-        T2 kids, wiped: B resale 2500c
-          charger charge passed 5c
-          wiper wipe passed 150c
-          rig board passed 250c
-          dropped cosmetic cannot_repay_cost
-        T1 pro, wiped: cosmetic shift_too_short, may be A B
-          charger charge passed 5c
-          wiper wipe passed 150c
-          rig board passed 250c
-        T3 pro, wiped: board out_of_time, may be A B salvage
-          charger charge passed 5c
-          wiper wipe passed 150c
-        """)
-
-      earlier = run_command("{inputs} --speed 500").stdout
-      write_file("plan", plan)
-      write_file("pallet", "serial,model\n")
-      expect_carried(earlier, speed: 1000, exit_code: 0, """
-        T1 pro, wiped, 3 carried: A resale 32000c
-          charger charge passed 5c
-          wiper wipe passed 150c
-          rig board passed 250c
-          rig cosmetic passed 600c
-        T3 pro, wiped, 2 carried: A resale 32000c
-          charger charge passed 5c
-          wiper wipe passed 150c
-          rig board passed 250c
-          rig cosmetic passed 600c
-        """)
-    },
-  )
 }

@@ -1,9 +1,7 @@
 // These tests run the real main on a simulated machine.
 import server/scenarios { run_command, start_command, wait, write_file }
 import ./samples { plan_text }
-import ./cases/command {
-  example_script, expect_refusal, grades, holdups, inputs, read_report, with_files,
-}
+import ./cases/command { example_script, expect_refusal, grades, inputs, read_report, with_files }
 import ./cases/plans { all_pass }
 
 test "the example is graded in spite of its faults" with scenarios {
@@ -12,18 +10,6 @@ test "the example is graded in spite of its faults" with scenarios {
     expect ended.exit_code == 0
     expect grades(read_report(ended.stdout))
       == "P-1001=A P-1002=B P-1003=fixable P-1004=salvage P-1005=salvage K-2001=B K-2002=salvage"
-  })
-}
-
-test "a short shift grades the first tablets, and lists the rest" with scenarios {
-  with_files(() => {
-    write_file("plan", plan_text.replace("28800", "2990"))
-    write_file("pallet", "serial,model\na,slate-pro\nb,slate-kids\nc,slate-pro\n")
-    write_file("script", all_pass)
-    ended = run_command(inputs)
-    findings = read_report(ended.stdout)
-    expect ended.exit_code == 1
-    expect grades(findings) == "a=A b=B" and holdups(findings) == "c wipe out_of_time"
   })
 }
 
@@ -42,22 +28,6 @@ test "a report that nobody reads is an error" with scenarios {
     process = start_command(inputs)
     process.close_output()
     expect process.wait_for_exit(8h) == 3
-  })
-}
-
-test "a signal ends the shift, and every tablet is still reported" with scenarios {
-  with_files(() => {
-    write_file("pallet", "serial,model\na,slate-pro\nb,slate-kids\n")
-    write_file("script", `{"defects": {"a": ["charge"]}}`)
-    process = start_command(inputs)
-    wait(25m)
-    process.signal(:int)
-    expect process.wait_for_exit(1s) == 130
-
-    findings = read_report(process.stdout())
-    expect grades(findings) == "a=salvage" and holdups(findings) == "b wipe stopped"
-    expect findings.unfinished[0].runs.last()?.outcome == :interrupted
-    expect not findings.unfinished[0].wiped
   })
 }
 

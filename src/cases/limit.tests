@@ -6,12 +6,12 @@ import ./command {
   with_files,
 }
 import ./plans {
-  Plan, TestEntry, all_pass, board, cosmetic, one_tablet, repair, resale, salvage, two_tablets,
+  Plan, TestEntry, all_pass, board, cosmetic, mixed_pallet, one_tablet, repair, resale, salvage,
+  two_tablets,
 }
 
 fn plan_with_limit(cents: Int) -> Text { Plan { spending_limit_cents: cents }.to_json() }
 
-const mixed_pallet = "serial,model\nT1,pro\nT2,kids\nT3,pro\n"
 const bad_board = `{"defects": {"T3": ["board"]}}`
 
 const others_on_mixed_pallet = """

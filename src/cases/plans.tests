@@ -6,6 +6,7 @@ pub const no_tablets = "serial,model\n"
 pub const one_tablet = "serial,model\nT1,pro\n"
 pub const two_tablets = "serial,model\nT1,pro\nT2,pro\n"
 pub const four_tablets = "serial,model\nT1,pro\nT2,pro\nT3,pro\nT4,pro\n"
+pub const mixed_pallet = "serial,model\nT1,pro\nT2,kids\nT3,pro\n"
 
 // A script with no defects or faults.
 pub const all_pass = `{}`
