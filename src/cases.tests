@@ -1,9 +1,15 @@
 // The owner's cases, run through the real main on a simulated machine.
 import server/scenarios { run_command, write_file }
+import ./report { Dropped, Graded, Unfinished }
+import ./unit { Run }
 import ./cases/command {
   expect_carried, expect_refusal, expect_report, inputs, quiet_inputs, with_files,
 }
 import ./cases/plans { all_pass, dead_rig, one_tablet, quick_plan, rig_errors }
+import ./cases/reports {
+  board_failed, board_passed, charge_passed, graded_kids_tablet, report_json, waiting_for_board,
+  waiting_for_cosmetic, waiting_for_wipe, wipe_passed,
+}
 
 const carry_plan = `
   {
@@ -31,33 +37,14 @@ const carry_plan = `
   }
   `
 
-const short_shift_report = `
-  {"graded": [
-    {"serial": "T1", "model": "kids", "grade": "B", "outlet": "resale", "value_cents": 2500,
-     "wiped": true, "carried_runs": 0, "runs": [
-      {"step": "charge", "station": "charger", "outcome": "passed", "cents": 5},
-      {"step": "wipe", "station": "wiper", "outcome": "passed", "cents": 150},
-      {"step": "board", "station": "rig", "outcome": "passed", "cents": 250}
-    ], "dropped": [{"step": "cosmetic", "reason": "cannot_repay_cost"}]}
-  ], "unfinished": [
-    {"serial": "T2", "model": "pro", "waiting_for": "cosmetic", "reason": "out_of_time",
-     "possible_grades": ["A", "B"], "wiped": true, "carried_runs": 0, "runs": [
-      {"step": "charge", "station": "charger", "outcome": "passed", "cents": 5},
-      {"step": "wipe", "station": "wiper", "outcome": "passed", "cents": 150},
-      {"step": "board", "station": "rig", "outcome": "passed", "cents": 250}
-    ]},
-    {"serial": "T3", "model": "pro", "waiting_for": "board", "reason": "out_of_time",
-     "possible_grades": ["A", "B", "salvage"], "wiped": true, "carried_runs": 0, "runs": [
-      {"step": "charge", "station": "charger", "outcome": "passed", "cents": 5},
-      {"step": "wipe", "station": "wiper", "outcome": "passed", "cents": 150}
-    ]}
-  ], "stations_out_of_service": []}
-  `
+fn short_shift_report() -> Text {
+  report_json([graded_kids_tablet("T1")], [waiting_for_cosmetic("T2"), waiting_for_board("T3")])
+}
 
 test "the same pallet is resumed" with scenarios {
   pallet = "serial,model\nT1,kids\nT2,pro\nT3,pro\n"
   with_files(carry_plan, pallet, `{"defects": {"T3": ["cosmetic"]}}`, () => {
-    expect_carried(short_shift_report, speed: 1000, exit_code: 0, """
+    expect_carried(short_shift_report(), speed: 1000, exit_code: 0, """
       T1 kids, wiped, 3 carried: B resale 2500c
         charger charge passed 5c
         wiper wipe passed 150c
@@ -80,7 +67,7 @@ test "the same pallet is resumed" with scenarios {
 test "leftovers go ahead of a new pallet" with scenarios {
   plan = carry_plan.replace("28800", "990")
   with_files(plan, "serial,model\nN1,pro\n", `{"defects": {"T2": ["cosmetic"]}}`, () => {
-    expect_carried(short_shift_report, speed: 500, exit_code: 1, """
+    expect_carried(short_shift_report(), speed: 500, exit_code: 1, """
       T2 pro, wiped, 3 carried: B resale 24000c
         charger charge passed 5c
         wiper wipe passed 150c
@@ -98,36 +85,17 @@ test "leftovers go ahead of a new pallet" with scenarios {
   })
 }
 
-const dead_rig_report = `
-  {"graded": [], "unfinished": [
-    {"serial": "T1", "model": "kids", "waiting_for": "board", "reason": "station_faults",
-     "possible_grades": ["A", "B", "salvage"], "wiped": true, "carried_runs": 0, "runs": [
-      {"step": "charge", "station": "charger", "outcome": "passed", "cents": 5},
-      {"step": "wipe", "station": "wiper", "outcome": "passed", "cents": 150},
-      {"step": "board", "station": "rig", "outcome": "station_error", "cents": 250},
-      {"step": "board", "station": "rig", "outcome": "station_error", "cents": 250},
-      {"step": "board", "station": "rig", "outcome": "station_error", "cents": 250},
-      {"step": "board", "station": "rig", "outcome": "station_error", "cents": 250},
-      {"step": "board", "station": "rig", "outcome": "station_error", "cents": 250},
-      {"step": "board", "station": "rig", "outcome": "station_error", "cents": 250}
-    ]},
-    {"serial": "T2", "model": "kids", "waiting_for": "board", "reason": "station_faults",
-     "possible_grades": ["A", "B", "salvage"], "wiped": true, "carried_runs": 0, "runs": [
-      {"step": "charge", "station": "charger", "outcome": "passed", "cents": 5},
-      {"step": "wipe", "station": "wiper", "outcome": "passed", "cents": 150},
-      {"step": "board", "station": "rig", "outcome": "station_error", "cents": 250},
-      {"step": "board", "station": "rig", "outcome": "station_error", "cents": 250},
-      {"step": "board", "station": "rig", "outcome": "station_error", "cents": 250},
-      {"step": "board", "station": "rig", "outcome": "station_error", "cents": 250},
-      {"step": "board", "station": "rig", "outcome": "station_error", "cents": 250},
-      {"step": "board", "station": "rig", "outcome": "station_error", "cents": 250}
-    ]}
-  ], "stations_out_of_service": []}
-  `
-
 test "an empty pallet finishes the leftovers, whose faults start afresh" with scenarios {
+  errors = List.filled(6, Run { ..board_passed, outcome: :station_error })
+  stranded = ["T1", "T2"].map(serial => Unfinished {
+    ..waiting_for_board(serial),
+    model: "kids",
+    reason: :station_faults,
+    runs: [charge_passed, wipe_passed] + errors,
+  })
+
   with_files(carry_plan.replace("28800", "880"), "serial,model\n", rig_errors(1), () => {
-    expect_carried(dead_rig_report, speed: 500, exit_code: 1, """
+    expect_carried(report_json(unfinished: stranded), speed: 500, exit_code: 1, """
       T1 kids, wiped, 8 carried: B resale 2500c
         charger charge passed 5c
         wiper wipe passed 150c
@@ -142,6 +110,7 @@ test "an empty pallet finishes the leftovers, whose faults start afresh" with sc
   })
 }
 
+// This is written out as an older program printed it, so that it doesn't follow today's types.
 const old_report = `
   {"graded": [
     {"serial": "T1", "model": "kids", "grade": "B", "outlet": "resale", "value_cents": 2500,
@@ -182,25 +151,28 @@ test "today's prices decide, even for a report from an older program and plan" w
   })
 }
 
-const boastful_report = `
-  {"graded": [
-    {"serial": "T1", "model": "kids", "grade": "B", "outlet": "resale", "value_cents": 2500,
-     "wiped": true, "carried_runs": 0, "runs": [
-      {"step": "charge", "station": "charger", "outcome": "passed", "cents": 5},
-      {"step": "wipe", "station": "wiper", "outcome": "interrupted", "cents": 150}
-    ], "dropped": []},
-    {"serial": "T2", "model": "pro", "grade": "A", "outlet": "resale", "value_cents": 32000,
-     "wiped": true, "carried_runs": 2, "runs": [
-      {"step": "charge", "station": "charger", "outcome": "passed", "cents": 5},
-      {"step": "wipe", "station": "wiper", "outcome": "passed", "cents": 150},
-      {"step": "board", "station": "rig", "outcome": "failed", "cents": 250}
-    ], "dropped": []}
-  ], "unfinished": [], "stations_out_of_service": ["wiper"]}
-  `
-
 test "a grade or a wipe that the runs don't show isn't believed" with scenarios {
+  never_wiped = Graded {
+    ..graded_kids_tablet("T1"),
+    runs: [charge_passed, Run { ..wipe_passed, outcome: :interrupted }],
+    dropped: [],
+  }
+
+  overgraded = Graded {
+    serial: "T2",
+    model: "pro",
+    grade: "A",
+    outlet: :resale,
+    value_cents: 32000,
+    wiped: true,
+    carried_runs: 2,
+    runs: [charge_passed, wipe_passed, board_failed],
+    dropped: [],
+  }
+
+  earlier = report_json([never_wiped, overgraded], stations_out_of_service: ["wiper"])
   with_files(carry_plan, "serial,model\nT1,kids\nT2,pro\n", `{"defects": {"T1": ["wipe"]}}`, () => {
-    expect_carried(boastful_report, speed: 1000, exit_code: 0, """
+    expect_carried(earlier, speed: 1000, exit_code: 0, """
       T1 kids, not wiped, 2 carried: salvage parts 400c
         charger charge passed 5c
         wiper wipe interrupted 150c
@@ -218,7 +190,7 @@ test "a grade or a wipe that the runs don't show isn't believed" with scenarios 
 
 test "a tablet that has changed its model is refused" with scenarios {
   with_files(carry_plan, "serial,model\nT1,kids\nT2,kids\nT3,pro\n", all_pass, () => {
-    write_file("earlier", short_shift_report)
+    write_file("earlier", short_shift_report())
     expect_refusal(
       "{quiet_inputs} --carry-over earlier",
       `earlier: "T2" is a "pro", but the pallet has it as a "kids"`,
@@ -227,12 +199,11 @@ test "a tablet that has changed its model is refused" with scenarios {
 }
 
 test "a wipe that passed after it had failed is refused" with scenarios {
-  passed = `{"step": "wipe", "station": "wiper", "outcome": "passed", "cents": 150}`
-  failed = passed.replace("passed", "failed")
-
-  // Only T3's runs end with the wipe.
+  runs = [charge_passed, Run { ..wipe_passed, outcome: :failed }, wipe_passed]
+  wiped_twice = Unfinished { ..waiting_for_board("T3"), runs }
+  earlier = report_json([graded_kids_tablet("T1")], [waiting_for_cosmetic("T2"), wiped_twice])
   with_files(carry_plan, "serial,model\nN1,pro\n", all_pass, () => {
-    write_file("earlier", short_shift_report.replace("{passed}\n", "{failed}, {passed}"))
+    write_file("earlier", earlier)
     expect_refusal(
       "{quiet_inputs} --carry-over earlier",
       `earlier: "T3" has a run of "wipe" after its pass or failure`,
@@ -242,7 +213,7 @@ test "a wipe that passed after it had failed is refused" with scenarios {
 
 test "a report that was cut short is refused" with scenarios {
   with_files(carry_plan, "serial,model\nT1,kids\n", all_pass, () => {
-    write_file("earlier", short_shift_report.cut_text(` "board"`).0)
+    write_file("earlier", short_shift_report().cut_text(` "board"`).0)
     expect_refusal(
       "{quiet_inputs} --carry-over earlier",
       "earlier: isn't a whole report: must be JSON, but ends too soon",
@@ -257,28 +228,22 @@ test "without the option, each row has a carried_runs of 0, between wiped and ru
   })
 }
 
-const one_leftover_report = `
-  {"graded": [
-    {"serial": "T1", "model": "pro", "grade": "salvage", "outlet": "parts", "value_cents": 3500,
-     "wiped": true, "carried_runs": 0, "runs": [
-      {"step": "charge", "station": "charger", "outcome": "passed", "cents": 5},
-      {"step": "wipe", "station": "wiper", "outcome": "passed", "cents": 150},
-      {"step": "board", "station": "rig", "outcome": "failed", "cents": 250}
-    ], "dropped": [{"step": "cosmetic", "reason": "cannot_change_grade"}]}
-  ], "unfinished": [
-    {"serial": "T2", "model": "pro", "waiting_for": "cosmetic", "reason": "out_of_time",
-     "possible_grades": ["A", "B"], "wiped": true, "carried_runs": 0, "runs": [
-      {"step": "charge", "station": "charger", "outcome": "passed", "cents": 5},
-      {"step": "wipe", "station": "wiper", "outcome": "passed", "cents": 150},
-      {"step": "board", "station": "rig", "outcome": "passed", "cents": 250}
-    ]}
-  ], "stations_out_of_service": []}
-  `
-
 test "the first shift's script will do for finishing its leftovers" with scenarios {
+  salvaged = Graded {
+    serial: "T1",
+    model: "pro",
+    grade: "salvage",
+    outlet: :parts,
+    value_cents: 3500,
+    wiped: true,
+    runs: [charge_passed, wipe_passed, board_failed],
+    dropped: [Dropped { step: "cosmetic", reason: :cannot_change_grade }],
+  }
+
+  earlier = report_json([salvaged], [waiting_for_cosmetic("T2")])
   script = `{"defects": {"T1": ["board"], "T2": ["cosmetic"]}}`
   with_files(carry_plan, "serial,model\n", script, () => {
-    expect_carried(one_leftover_report, speed: 1000, exit_code: 0, """
+    expect_carried(earlier, speed: 1000, exit_code: 0, """
       T2 pro, wiped, 3 carried: B resale 24000c
         charger charge passed 5c
         wiper wipe passed 150c
@@ -313,21 +278,10 @@ test "a line break in a column's name is refused" with scenarios {
   })
 }
 
-fn charged_report(serial: Str) -> Text {
-  `
-    {"graded": [], "unfinished": [
-      {"serial": "SERIAL", "model": "pro", "waiting_for": "wipe", "reason": "out_of_time",
-       "possible_grades": ["A", "B", "salvage"], "wiped": false, "carried_runs": 0, "runs": [
-        {"step": "charge", "station": "charger", "outcome": "passed", "cents": 5}
-      ]}
-    ], "stations_out_of_service": []}
-    `.replace("SERIAL", serial)
-}
-
 test "a second report to carry over is refused" with scenarios {
   with_files(even_plan(), "serial,model\n", all_pass, () => {
-    write_file("a", charged_report("A1"))
-    write_file("b", charged_report("B1"))
+    write_file("a", report_json(unfinished: [waiting_for_wipe("A1")]))
+    write_file("b", report_json(unfinished: [waiting_for_wipe("B1")]))
     expect_refusal(
       "{quiet_inputs} --carry-over=a --carry-over b",
       "--carry-over can be given only once",
@@ -337,7 +291,7 @@ test "a second report to carry over is refused" with scenarios {
 
 test "a serial that ends in a no-break space isn't taken for another tablet" with scenarios {
   with_files(even_plan(), "serial,model\nT1\u{a0},pro\n", all_pass, () => {
-    write_file("earlier", charged_report("T1"))
+    write_file("earlier", report_json(unfinished: [waiting_for_wipe("T1")]))
     message =
       "the serial \"T1\u{a0}\" has U+00A0 in it, but may only have characters from space to ~"
     expect_refusal("{quiet_inputs} --carry-over earlier", "pallet: {message}")
@@ -345,8 +299,13 @@ test "a serial that ends in a no-break space isn't taken for another tablet" wit
 }
 
 test "a zero-width space is refused even in the row of a tablet that has left" with scenarios {
+  leftovers = [waiting_for_cosmetic("T2"), waiting_for_board("T3")]
+  printed = report_json([graded_kids_tablet("T\u{200b}1")], leftovers)
+
+  // The JSON may have the character itself, or its escape.
+  earlier = each(printed, printed.replace("\u{200b}", `\u200b`))
   with_files(carry_plan, "serial,model\nT1,kids\n", all_pass, () => {
-    write_file("earlier", short_shift_report.replace("T1", `T\u200b1`))
+    write_file("earlier", earlier)
     expect_refusal(
       "{quiet_inputs} --carry-over earlier",
       "earlier: the serial \"T\u{200b}1\" has U+200B in it, but may only have characters from space to ~",

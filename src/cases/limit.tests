@@ -1,6 +1,8 @@
 // The spending limit.
 import server/scenarios { run_command, start_command, wait, write_file }
+import /src/report { Unfinished }
 import /src/samples { plan_text }
+import /src/unit { Run }
 import ./command {
   expect_carried, expect_refusal, expect_report, grades, inputs, quiet_inputs, read_report,
   with_files,
@@ -9,6 +11,7 @@ import ./plans {
   Plan, TestEntry, all_pass, board, cosmetic, mixed_pallet, one_tablet, repair, resale, salvage,
   two_tablets,
 }
+import ./reports { charge_passed, report_json, waiting_for_board, wipe_passed }
 
 fn plan_with_limit(cents: Int) -> Text { Plan { spending_limit_cents: cents }.to_json() }
 
@@ -155,19 +158,11 @@ test "stopping a shift doesn't put a grade over the limit in the next" with scen
   })
 }
 
-const dear_wipe_report = `
-  {"graded": [], "unfinished": [
-    {"serial": "T1", "model": "pro", "waiting_for": "board", "reason": "out_of_time",
-     "possible_grades": ["A", "B", "salvage"], "wiped": true, "carried_runs": 0, "runs": [
-      {"step": "charge", "station": "charger", "outcome": "passed", "cents": 5},
-      {"step": "wipe", "station": "wiper", "outcome": "passed", "cents": 400}
-    ]}
-  ], "stations_out_of_service": []}
-  `
-
 test "carried runs count toward the limit at what was paid then" with scenarios {
+  runs = [charge_passed, Run { ..wipe_passed, cents: 400 }]
+  earlier = report_json(unfinished: [Unfinished { ..waiting_for_board("T1"), runs }])
   with_files(plan_with_limit(1005), "serial,model\nT2,pro\n", all_pass, () => {
-    expect_carried(dear_wipe_report, speed: 1000, exit_code: 0, """
+    expect_carried(earlier, speed: 1000, exit_code: 0, """
       T1 pro, wiped, 2 carried: B resale 24000c
         charger charge passed 5c
         wiper wipe passed 400c
