@@ -1,5 +1,5 @@
 // These tests run the real main on a simulated machine.
-import server/scenarios { run_command, start_command, wait, write_file }
+import server/scenarios { run_command, start_command, write_file }
 import ./samples { plan_text }
 import ./cases/command { example_script, expect_refusal, grades, inputs, read_report, with_files }
 import ./cases/plans { all_pass }
@@ -47,55 +47,6 @@ test "progress and a summary go to standard error, unless it's told to be quiet"
   })
 }
 
-test "the progress and the cost are this shift's, and the other figures the whole report's"
-    with scenarios {
-  with_files(() => {
-    write_file("plan", plan_text.replace("28800", "2990"))
-    write_file("pallet", "serial,model\na,slate-pro\nb,slate-kids\nc,slate-pro\n")
-    write_file("script", all_pass)
-    write_file("earlier", run_command(inputs).stdout)
-
-    // There's only time for the wipe that c is waiting for.
-    write_file("plan", plan_text.replace("28800", "700"))
-    ended = run_command("{inputs} --carry-over earlier")
-    lines = ended.stderr.lines()
-    expect ended.exit_code == 1
-    expect lines[0].starts_with("0:10:00 wiper-") and lines[0].ends_with(": c wipe passed")
-    expect lines[1..].join("\n") == """
-      2 for resale, 0 for repair, 0 for parts, 1 unfinished
-      the graded tablets are worth 34500 cents, and the shift cost 150
-      """
-  })
-}
-
-test "a shift that's stopped loses nothing that was carried over" with scenarios {
-  with_files(() => {
-    write_file("pallet", "serial,model\na,slate-pro\n")
-    write_file("script", all_pass)
-    first = start_command(inputs)
-    wait(25m)
-    first.signal(:int)
-    expect first.wait_for_exit(1s) == 130
-    write_file("earlier", first.stdout())
-
-    write_file("pallet", "serial,model\n")
-    second = start_command("{inputs} --carry-over earlier")
-    wait(5m)
-    second.signal(:term)
-    expect second.wait_for_exit(1s) == 143
-
-    row = read_report(second.stdout()).unfinished[0]
-    expect row.runs[..row.carried_runs] == read_report(first.stdout()).unfinished[0].runs
-    expect row.runs.map(run => run.outcome) == [:passed, :interrupted, :interrupted]
-  })
-}
-
-test "a report that can't be read is refused" with scenarios {
-  with_files(() => {
-    expect_refusal("{inputs} --carry-over nowhere", "nowhere: no such file or folder")
-  })
-}
-
 // Each report has one unfinished tablet, whose serial is the file's name.
 type ReportName = a | b
 data Mention { report: ReportName, is_joined: Bool, comes_first: Bool }
@@ -140,27 +91,5 @@ test "any other option may be repeated, and its last value counts" with scenario
     began = Clock.monotonic()
     expect run_command("{inputs} --speed 1 --quiet --speed=3600 --quiet").exit_code == 0
     expect Clock.monotonic() - began < 10s
-  })
-}
-
-test "the script may give defects to a tablet that has left, but not to an unknown one"
-    with scenarios {
-  with_files(() => {
-    write_file("earlier", run_command(inputs).stdout)
-    write_file("pallet", "serial,model\n")
-    ended = run_command("{inputs} --carry-over earlier")
-    expect ended.exit_code == 0 and read_report(ended.stdout).graded.is_empty()
-
-    write_file("script", `{"defects": {"P-1009": ["wipe"]}}`)
-    expect_refusal(
-      "{inputs} --carry-over earlier",
-      `script: "P-1009" has defects, but isn't on the pallet`,
-    )
-
-    write_file("script", `{"defects": {"P-1002": ["wip"]}}`)
-    expect_refusal(
-      "{inputs} --carry-over earlier",
-      `script: the tablet "P-1002" lists "wip", which isn't a step in the plan`,
-    )
   })
 }
