@@ -1,17 +1,11 @@
-// These tests run the real main on a simulated machine.
+// The command's options, exit codes and output. The tests of its other rules are in cases/, with a
+// file for each subject.
 import server/scenarios { run_command, start_command, write_file }
-import ./samples { plan_text }
-import ./cases/command { example_script, expect_refusal, grades, inputs, read_report, with_files }
-import ./cases/plans { all_pass }
-
-test "the example is graded in spite of its faults" with scenarios {
-  with_files(() => {
-    ended = run_command("{inputs} --speed {each(1, 3600)}")
-    expect ended.exit_code == 0
-    expect grades(read_report(ended.stdout))
-      == "P-1001=A P-1002=B P-1003=fixable P-1004=salvage P-1005=salvage K-2001=B K-2002=salvage"
-  })
+import ./cases/command {
+  example_script, expect_refusal, inputs, quiet_inputs, read_report, with_files,
 }
+import ./cases/plans { Plan, all_pass, example_with_shift, no_tablets }
+import ./cases/reports { report_json, waiting_for_wipe }
 
 test "a mistake in the input names its file" with scenarios {
   with_files(() => {
@@ -32,9 +26,9 @@ test "a report that nobody reads is an error" with scenarios {
 }
 
 test "progress and a summary go to standard error, unless it's told to be quiet" with scenarios {
-  with_files(() => {
-    write_file("pallet", "serial,model\na,slate-pro\n")
-    write_file("script", `{"defects": {"a": ["wipe", "battery"]}}`)
+  pallet = "serial,model\na,slate-pro\n"
+  script = `{"defects": {"a": ["wipe", "battery"]}}`
+  with_files(pallet: pallet, script: script, () => {
     lines = run_command(inputs).stderr.lines().map(line => copy line)
     expect lines.size == 6
     expect lines[0].starts_with("0:20:00 charger-") and lines[0].ends_with(": a charge passed")
@@ -47,15 +41,24 @@ test "progress and a summary go to standard error, unless it's told to be quiet"
   })
 }
 
+test "a second report to carry over is refused" with scenarios {
+  with_files(Plan {}.to_json(), no_tablets, all_pass, () => {
+    write_file("a", report_json(unfinished: [waiting_for_wipe("A1")]))
+    write_file("b", report_json(unfinished: [waiting_for_wipe("B1")]))
+    expect_refusal(
+      "{quiet_inputs} --carry-over=a --carry-over b",
+      "--carry-over can be given only once",
+    )
+  })
+}
+
 // Each report has one unfinished tablet, whose serial is the file's name.
 type ReportName = a | b
 data Mention { report: ReportName, is_joined: Bool, comes_first: Bool }
 type Mentions = List<Mention> where it.size <= 3
 
 test "no report that's named is passed over" (mentions: Mentions) with scenarios {
-  with_files(() => {
-    write_file("script", all_pass)
-    write_file("plan", plan_text.replace("28800", "1300"))
+  with_files(plan: example_with_shift(1300), script: all_pass, () => {
     for name in ReportName.all {
       write_file("pallet", "serial,model\n{name},slate-pro\n")
       write_file("{name}", run_command(inputs).stdout)
@@ -67,7 +70,7 @@ test "no report that's named is passed over" (mentions: Mentions) with scenarios
       command = if mention.comes_first { "{option} {command}" } else { "{command} {option}" }
     }
 
-    write_file("pallet", "serial,model\n")
+    write_file("pallet", no_tablets)
     ended = run_command(command)
     if ended.exit_code == 2 {
       expect mentions.size > 1 and ended.stdout == "" and ended.stderr.contains("--carry-over")

@@ -1,8 +1,8 @@
-// The owner's cases, run through the real main on a simulated machine.
+// What a pallet's cells may hold, and what a serial may, on a pallet or in a report.
 import server/scenarios { write_file }
-import ./cases/command { expect_refusal, expect_report, quiet_inputs, with_files }
-import ./cases/plans { Plan, all_pass }
-import ./cases/reports {
+import ./command { expect_refusal, expect_report, quiet_inputs, with_files }
+import ./plans { Plan, all_pass }
+import ./reports {
   graded_kids_tablet, report_json, waiting_for_board, waiting_for_cosmetic, waiting_for_wipe,
 }
 
@@ -22,41 +22,6 @@ test "a line break in a column's name is refused" with scenarios {
     expect_refusal(
       quiet_inputs,
       "pallet: a cell that begins on line 1 has a line break in it (look for a stray quote)",
-    )
-  })
-}
-
-test "a second report to carry over is refused" with scenarios {
-  with_files(Plan {}.to_json(), "serial,model\n", all_pass, () => {
-    write_file("a", report_json(unfinished: [waiting_for_wipe("A1")]))
-    write_file("b", report_json(unfinished: [waiting_for_wipe("B1")]))
-    expect_refusal(
-      "{quiet_inputs} --carry-over=a --carry-over b",
-      "--carry-over can be given only once",
-    )
-  })
-}
-
-test "a serial that ends in a no-break space isn't taken for another tablet" with scenarios {
-  with_files(Plan {}.to_json(), "serial,model\nT1\u{a0},pro\n", all_pass, () => {
-    write_file("earlier", report_json(unfinished: [waiting_for_wipe("T1")]))
-    message =
-      "the serial \"T1\u{a0}\" has U+00A0 in it, but may only have characters from space to ~"
-    expect_refusal("{quiet_inputs} --carry-over earlier", "pallet: {message}")
-  })
-}
-
-test "a zero-width space is refused even in the row of a tablet that has left" with scenarios {
-  leftovers = [waiting_for_cosmetic("T2"), waiting_for_board("T3")]
-  printed = report_json([graded_kids_tablet("T\u{200b}1")], leftovers)
-
-  // The JSON may have the character itself, or its escape.
-  earlier = each(printed, printed.replace("\u{200b}", `\u200b`))
-  with_files(Plan {}.to_json(), "serial,model\nT1,kids\n", all_pass, () => {
-    write_file("earlier", earlier)
-    expect_refusal(
-      "{quiet_inputs} --carry-over earlier",
-      "earlier: the serial \"T\u{200b}1\" has U+200B in it, but may only have characters from space to ~",
     )
   })
 }
@@ -85,5 +50,29 @@ test "other cells may have any character, and a pallet a byte-order mark" with s
         rig board passed 250c
         rig cosmetic passed 600c
       """)
+  })
+}
+
+test "a serial that ends in a no-break space isn't taken for another tablet" with scenarios {
+  with_files(Plan {}.to_json(), "serial,model\nT1\u{a0},pro\n", all_pass, () => {
+    write_file("earlier", report_json(unfinished: [waiting_for_wipe("T1")]))
+    message =
+      "the serial \"T1\u{a0}\" has U+00A0 in it, but may only have characters from space to ~"
+    expect_refusal("{quiet_inputs} --carry-over earlier", "pallet: {message}")
+  })
+}
+
+test "a zero-width space is refused even in the row of a tablet that has left" with scenarios {
+  leftovers = [waiting_for_cosmetic("T2"), waiting_for_board("T3")]
+  printed = report_json([graded_kids_tablet("T\u{200b}1")], leftovers)
+
+  // The JSON may have the character itself, or its escape.
+  earlier = each(printed, printed.replace("\u{200b}", `\u200b`))
+  with_files(Plan {}.to_json(), "serial,model\nT1,kids\n", all_pass, () => {
+    write_file("earlier", earlier)
+    expect_refusal(
+      "{quiet_inputs} --carry-over earlier",
+      "earlier: the serial \"T\u{200b}1\" has U+200B in it, but may only have characters from space to ~",
+    )
   })
 }
