@@ -1,7 +1,7 @@
 // What a pallet's cells may hold, and what a serial may, on a pallet or in a report.
 import server/scenarios { write_file }
 import ./command { expect_refusal, expect_report, quiet_inputs, with_files }
-import ./plans { Plan, all_pass }
+import ./plans { Plan, all_pass, one_tablet }
 import ./reports {
   graded_kids_tablet, report_json, waiting_for_board, waiting_for_cosmetic, waiting_for_wipe,
 }
@@ -74,5 +74,19 @@ test "a zero-width space is refused even in the row of a tablet that has left" w
       "{quiet_inputs} --carry-over earlier",
       "earlier: the serial \"T\u{200b}1\" has U+200B in it, but may only have characters from space to ~",
     )
+  })
+}
+
+test "a tab at the end of a serial is refused with its code" with scenarios {
+  with_files(Plan {}.to_json(), "serial,model\nT1\t,pro\n", all_pass, () => {
+    message = "the serial \"T1\t\" has U+0009 in it, but may only have characters from space to ~"
+    expect_refusal(quiet_inputs, "pallet: {message}")
+  })
+}
+
+test "a serial that ends in a space is refused in a report" with scenarios {
+  with_files(Plan {}.to_json(), one_tablet, all_pass, () => {
+    write_file("earlier", report_json(unfinished: [waiting_for_wipe("T1 ")]))
+    expect_refusal("{quiet_inputs} --carry-over earlier", `earlier: "T1 " can't be a serial`)
   })
 }

@@ -8,8 +8,8 @@ import ./command {
   with_files,
 }
 import ./plans {
-  Plan, TestEntry, all_pass, board, cosmetic, mixed_pallet, one_tablet, repair, resale, salvage,
-  two_tablets,
+  Plan, TestEntry, all_pass, board, cosmetic, mixed_pallet, one_tablet, repair, resale, rig_errors,
+  salvage, two_tablets,
 }
 import ./reports { charge_passed, report_json, waiting_for_board, wipe_passed }
 
@@ -126,6 +126,19 @@ test "only the grades that fit choose the next test" with scenarios {
 test "a negative limit is refused" with scenarios {
   with_files(plan_with_limit(-1), one_tablet, all_pass, () => {
     expect_refusal(quiet_inputs, `plan: "spending_limit_cents": must be at least 0`)
+  })
+}
+
+test "tries that faulted are listed with their cents, even past the limit" with scenarios {
+  with_files(plan_with_limit(1005), one_tablet, rig_errors(2), () => {
+    expect_report(speed: 1000, exit_code: 0, """
+      T1 pro, wiped: A resale 32000c
+        charger charge passed 5c
+        wiper wipe passed 150c
+        rig board station_error 250c x2
+        rig board passed 250c
+        rig cosmetic passed 600c
+      """)
   })
 }
 

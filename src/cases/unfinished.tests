@@ -2,8 +2,8 @@
 import server/scenarios { run_command, start_command, wait, write_file }
 import ./command { expect_carried, expect_report, grades, holdups, inputs, read_report, with_files }
 import ./plans {
-  Plan, TestEntry, all_pass, board, cosmetic, example_with_shift, mixed_pallet, no_tablets,
-  quick_plan, repair, resale, salvage,
+  Effort, Plan, TestEntry, all_pass, board, charge, cosmetic, example_with_shift, four_tablets,
+  mixed_pallet, no_tablets, one_tablet, quick_plan, repair, resale, salvage, wipe,
 }
 
 test "a short shift grades the first tablets, and lists the rest" with scenarios {
@@ -93,6 +93,50 @@ test "the possible grades are worth at least what's been earned" with scenarios 
         charger charge passed 5c
         wiper wipe passed 150c
         rig board passed 250c
+      """)
+  })
+}
+
+test "a hang that the end of the shift cuts off isn't blamed on the station" with scenarios {
+  plan = Plan { shift_seconds: 800, wipe: Effort { ..wipe, seconds: 400 } }
+  script = `{"faults": [{"station": "wiper", "kind": "hang"}]}`
+  with_files(plan.to_json(), one_tablet, script, () => {
+    expect_report(speed: 500, exit_code: 1, """
+      T1 pro, not wiped: wipe out_of_time, may be A B salvage
+        charger charge passed 5c
+        wiper wipe interrupted 150c
+      """)
+  })
+}
+
+test "a station that's out of service is blamed ahead of a shift that's too short" with scenarios {
+  plan = Plan {
+    shift_seconds: 700,
+    charge: Effort { ..charge, seconds: 20 },
+    wipe: Effort { ..wipe, seconds: 20 },
+    tests: [TestEntry { ..board, seconds: 30 }, TestEntry { ..cosmetic, seconds: 700 }],
+  }
+
+  script = `{"faults": [{"station": "rig", "kind": "error", "first_job": 2}]}`
+  with_files(plan.to_json(), four_tablets, script, () => {
+    expect_report(speed: 200, exit_code: 1, """
+      T1 pro, wiped: cosmetic station_faults, may be A B
+        charger charge passed 5c
+        wiper wipe passed 150c
+        rig board passed 250c
+      T2 pro, wiped: board station_faults, may be A B salvage
+        charger charge passed 5c
+        wiper wipe passed 150c
+        rig board station_error 250c x3
+      T3 pro, wiped: board station_faults, may be A B salvage
+        charger charge passed 5c
+        wiper wipe passed 150c
+        rig board station_error 250c x3
+      T4 pro, wiped: board station_faults, may be A B salvage
+        charger charge passed 5c
+        wiper wipe passed 150c
+        rig board station_error 250c
+      rig is out of service
       """)
   })
 }
