@@ -131,6 +131,14 @@ test "a stray character in any row's serial is refused, with its code" {
   expect carry(earlier, "a").starts_with("the serial \"{serial}\" has {code} in it")
 }
 
+test "a stray character is named first, then a repeat, and then the first row with a mistake" {
+  (padded, uncharged) = (graded("a ", ""), graded("b", "wipe passed"))
+  expect carry(printed([padded, padded, graded("é", "")], [])).contains("U+00E9")
+  expect carry(printed([uncharged, padded, padded], [])) == `the serial "a " is listed twice`
+  expect carry(printed([padded, uncharged], [])) == `"a " can't be a serial`
+  expect carry(printed([uncharged, padded], [])).ends_with("before a passed charge")
+}
+
 test "a tablet's model has to be the pallet's, or have values if it's joining" {
   kids = each(
     printed([graded("a", "", "slate-kids")], []),

@@ -49,6 +49,30 @@ test complaint {
   " T1"        => "serial: can't be blank, or begin or end with a space, on line 2"
 }
 
+// What's said of a pallet whose line 2 has a tab in its serial, and which goes on with these lines.
+fn first_mistake(lines: Str) -> Text {
+  serials("serial,model\nT1\t,slab\n{lines}\n").cut_text(" in it").0
+}
+
+test first_mistake {
+  "T2 ,slab"         => "serial: can't be blank, or begin or end with a space, on line 3"
+  ",\n,slab"         => "serial: can't be blank, or begin or end with a space, on line 4"
+  ","                => "the serial \"T1\t\" has U+0009"
+  "Té,slab"          => "the serial \"T1\t\" has U+0009"
+  "T2,slab\nT2,slab" => "the serial \"T1\t\" has U+0009"
+}
+
+test "a missing column or a malformed line is named ahead of a stray character" {
+  (before, after) = each(
+    ("serial\n", "\n"),
+    ("model\n", "\nT2,slab\n"),
+    ("serial,model\n", ",slab\nT2\n"),
+    ("serial,model\n", ",slab\nT2,10\"\n"),
+  )
+
+  expect serials("{before}Té{after}") == serials("{before}T1{after}")
+}
+
 test "a line break is named ahead of another mistake, even one that its quote makes" {
   text = each(
     "serial,model,note\n,slab\nT2,slate-pro,\"\nT3,slate-pro,\"\n",
