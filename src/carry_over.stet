@@ -170,8 +170,7 @@ fn joined(rows: [Row], plan: Plan) -> List<Unit> {
 
   var units = List<Unit>()
   for row in rows {
-    rules = plan.models.get(row.model)
-      else refuse("\"{row.serial}\" is a \"{row.model}\", which has no values in the plan")
+    rules = plan.rules_for(row.serial, row.model)
     units.push(Unit.new(row.serial, row.model, rules, row.runs))
   }
 

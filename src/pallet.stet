@@ -50,11 +50,7 @@ pub fn parse(text: Str, plan: Plan) -> List<Unit> {
   rows = csv.decode<Row>(text, ',') catch e { refuse("{e}") }
   for row in rows { refuse_strays(row.serial) }
   refuse_repeats("the serial", rows.map(row => copy row.serial))
-  rows.map(row => {
-    rules = plan.models.get(row.model)
-      else refuse("\"{row.serial}\" is a \"{row.model}\", which has no values in the plan")
-    Unit.new(row.serial, row.model, rules)
-  })
+  rows.map(row => Unit.new(row.serial, row.model, plan.rules_for(row.serial, row.model)))
 }
 
 // The line on which the first cell with a line break begins, which is also its row's first line.

@@ -131,6 +131,11 @@ fn TestEntry.step(self) -> Step {
   Step { name: @name, cents: @cents, duration: Duration.from_seconds(@seconds) }
 }
 
+// How a tablet of this model is graded. The serial is only for the refusal.
+pub fn Plan.rules_for(self, serial: Str, model: Str) -> Frozen<Rules> {
+  @models.get(model) else refuse("\"{serial}\" is a \"{model}\", which has no values in the plan")
+}
+
 // `owner` says whose list it is, as in `the grade "A"`.
 pub fn Plan.check_step_names(self, owner: Str, names: [Text]) {
   check_step_names(owner, names, @steps)
