@@ -1,8 +1,9 @@
 // Reads an earlier shift's report, and puts its work together with today's pallet.
 import json
-import ./input { Name, are_distinct, is_plain, refuse, refuse_repeats, refuse_strays }
+import ./input { are_distinct, refuse }
 import ./plan { Plan }
 import ./report { Report }
+import ./serial { is_plain }
 import ./unit { Run, Unit, are_in_order }
 
 // All that's believed of a row.
@@ -145,10 +146,9 @@ fn serial_at(text: [u8], path: Str) -> Text? {
 fn check_rows(rows: [Row]) {
   claim if succeeds { are_credible(rows) }
 
-  for row in rows { refuse_strays(row.serial) }
-  refuse_repeats("the serial", rows.map(row => copy row.serial))
+  serial.check_distinct(rows.map(row => copy row.serial))
   for row in rows {
-    if Name.of(row.serial) is none { refuse("\"{row.serial}\" can't be a serial") }
+    serial.check(row.serial)
     if unit.find_misstep(row.runs) is some(misstep) { refuse("\"{row.serial}\" {misstep}") }
   }
 }

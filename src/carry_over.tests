@@ -1,6 +1,6 @@
 import ./bench { Bench }
 import ./grading { Cents }
-import ./input { Invalid }
+import ./input { Invalid, Name }
 import ./pallet
 import ./report { Graded, Unfinished }
 import ./samples { example_plan }

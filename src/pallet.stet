@@ -1,15 +1,11 @@
 // Reads the list of tablets on the pallet.
 import csv
-import ./input { Name, are_distinct, find_stray, refuse, refuse_repeats, refuse_strays }
+import ./input { are_distinct, refuse }
 import ./plan { Plan }
+import ./serial { Serial }
 import ./unit { Unit }
 
-// One with a stray character, even a tab at its end, is left for `refuse_strays` to describe.
-type SerialCell = Text
-  where Name.of(it) is not none or find_stray(it) is not none,
-    "can't be blank, or begin or end with a space"
-
-data Row is csv.Csv { serial: SerialCell, model: Text }
+data Row is csv.Csv { serial: Serial, model: Text }
 
 // Each row is one untested tablet, with the rules for its own model.
 spec fn are_listed(units: [Unit], rows: [Row], plan: Plan) -> Bool {
@@ -47,10 +43,35 @@ pub fn parse(text: Str, plan: Plan) -> List<Unit> {
     refuse("a cell that begins on line {line} has a line break in it (look for a stray quote)")
   }
 
-  rows = csv.decode<Row>(text, ',') catch e { refuse("{e}") }
-  for row in rows { refuse_strays(row.serial) }
-  refuse_repeats("the serial", rows.map(row => copy row.serial))
+  rows = csv.decode<Row>(text, ',') catch e {
+    // It stops at the first bad serial, but a stray character is named only if the CSV has no other
+    // mistake, even on a later line.
+    if e is csv.RecordError { column: "serial", .. } {
+      with_strays = serials_with_strays(text) catch other { refuse("{other}") }
+      for cell in with_strays { serial.refuse_strays(cell) }
+    }
+
+    refuse("{e}")
+  }
+
+  serial.check_distinct(rows.map(row => copy row.serial))
   rows.map(row => Unit.new(row.serial, row.model, plan.rules_for(row.serial, row.model)))
+}
+
+// Sets aside the serials that have a stray character, and fails as `csv.decode` would on the rest.
+fn serials_with_strays(text: Str) -> List<Text> {
+  var reader = csv.named_reader(text, ','), found = List<Text>()
+  column = reader.names.find("serial") else return []
+  while reader.next() {
+    is_blank = reader.row.all(cell => cell.is_empty())
+    if serial.find_stray(reader.row[column]) is not none {
+      found.push(reader.row[column])
+    } else if not is_blank {
+      _ = reader.decode<Row>()
+    }
+  }
+
+  found
 }
 
 // The line on which the first cell with a line break begins, which is also its row's first line.

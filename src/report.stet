@@ -2,8 +2,8 @@
 import json { Json }
 import ./bench { Bench }
 import ./grading { Cents, Grade, Outlet }
-import ./input { is_plain }
 import ./plan { Plan }
+import ./serial { is_plain }
 import ./unit { Run, Unit, shows_pass }
 
 // A later shift may read this, however old it is. The first reports had no `carried_runs`.

@@ -1,6 +1,6 @@
 // One tablet on its way through the bench. Its results change only here.
 import ./grading { Decision, Results, Rules, Spending, Step, Verdict, charge, wipe }
-import ./input { is_plain }
+import ./serial { is_plain }
 
 // How a step ended. Only the first two say anything about the tablet.
 pub type Outcome = passed | failed | station_error | no_answer | interrupted
