@@ -1,26 +1,11 @@
-// Which tablet is in which station, and which goes next. Stations and tablets are numbered by their
-// positions in the plan and the pallet. A time is given as what's left of the shift, so a later one
-// is smaller.
+// Which tablet is in which station, and which goes next. Whether a station's own faults let it take
+// a job is decided in faults.stet. Stations and tablets are numbered by their positions in the plan
+// and the pallet. The time is given as `time_left`, which counts down to the end of the shift.
 import sorted { SortedMap }
+import ./faults { FaultRecord, quick_tries }
 import ./grading { Step }
 import ./plan { Plan, Station }
 import ./unit { Outcome, Unit, are_same_tablets, has_one_more_run }
-
-// How long a station waits, from the end of a fault, before a later try at a step or a trial job.
-const rest = 10m
-
-// A station's first tries at a tablet's step may come in a row. Each later one follows a rest.
-const quick_tries = 3
-
-// A station gives up on a tablet's step after this many faults, and leaves it to the others.
-const tries_per_station = 6
-
-// A station is taken out of service once it has faulted on this many tablets with no verdict in
-// between. It counts tablets and not faults, so that one awkward tablet can't close a station.
-const faulted_units_limit = 3
-
-// A station stays out of service for good once this many trials in a row have faulted.
-const faulted_trials_limit = 12
 
 // `number` counts the station's jobs, from 1.
 pub data Job { station: Text, number: Int, serial: Text, step: Step }
@@ -29,33 +14,27 @@ pub data Job { station: Text, number: Int, serial: Text, step: Step }
 // before the job and after it.
 pub data Aftermath { grade: Text?, was_in_service: Bool, is_in_service: Bool }
 
+// A station at work. A `Station` is only its entry in the plan, which never changes. Its `Post`
+// adds what it holds now, and what it has done in this shift.
 type Post {
   station: Station,
+  // The steps that `station` names, with their costs and times.
   steps: List<Step>,
   holds: Size? = none,
   jobs_started: Int = 0,
-  faulted_units: Set<Size> = Set(),
-  faulted_trials: Int = 0,
-  // When it may take a trial job, if it's out of service and has one left.
-  trial_due: Duration? = none,
-  // When it may try each tablet again, for those on which it has had its quick tries.
-  retries_due: Map<Size, Duration> = Map(),
+  faults: FaultRecord = FaultRecord.new(),
 }
 
 // The tablets that are waiting for one step. A SortedSet would do, but it has no claims.
 type Line = SortedMap<Size, ()>
 
-fn Post.is_in_service(self) -> Bool { @faulted_units.size < faulted_units_limit }
-
-fn Post.may_work(self, time_left: Duration) -> Bool {
-  @is_in_service() or (@trial_due is some(due) and time_left <= due)
-}
-
 // Whether this station is in service, runs the tablet's next step, and has faulted on it fewer
 // times.
-fn Post.has_fewer_faults(self, unit: Unit, faults: Int) -> Bool {
+fn Post.has_fewer_faults(self, unit: Unit, step_faults: Int) -> Bool {
   step = unit.next_step() else return false
-  @is_in_service() and @station.steps.has(step.name) and unit.faults_at(@station.name) < faults
+  @faults.is_in_service()
+    and @station.steps.has(step.name)
+    and unit.faults_at(@station.name) < step_faults
 }
 
 // Whether the rules on faults let this station begin the next step of `units[at]` at this time.
@@ -64,47 +43,15 @@ fn Post.accepts(self, at: Size, units: [Unit], posts: [Post], time_left: Duratio
   require at < units.size
 
   // Only this shift's faults make a station turn a tablet away.
-  claim if @faulted_units.is_empty()
+  claim if @faults.faulted_units.is_empty()
       and not units[at].runs[units[at].carried_runs..].any(run => run.outcome.is_fault()) {
     result
   }
 
   unit = units[at]
-  faults = unit.faults_at(@station.name)
-  if not @may_work(time_left) or faults >= tries_per_station { return false }
-  if faults >= quick_tries and @retries_due.get(at) is some(due) and time_left > due {
-    return false
-  }
-
-  faults == 0 or not posts.any(other => other.has_fewer_faults(unit, faults))
-}
-
-// Counts a run that has just ended for or against this station. `unit` already has that run.
-fn Post.note(edit self, at: Size, unit: Unit, outcome: Outcome, time_left: Duration) {
-  if outcome is :passed | :failed {
-    @faulted_units.clear()
-    @faulted_trials = 0
-    @trial_due = none
-  }
-
-  if not outcome.is_fault() { return }
-  if @is_in_service() { @faulted_units.add(at) } else { @faulted_trials += 1 }
-
-  has_trial = not @is_in_service() and @faulted_trials < faulted_trials_limit
-  @trial_due = if has_trial { time_left - rest } else { none }
-  if unit.faults_at(@station.name) >= quick_tries { @retries_due[at] = time_left - rest }
-}
-
-fn Post.next_rest_end(self, time_left: Duration) -> Duration? {
-  claim if result is some(first) { first < time_left }
-  claim if @trial_due is some(due) and due < time_left { result is some(first) and due <= first }
-  claim every _, due in @retries_due {
-    if due < time_left { result is some(first) and due <= first }
-  }
-
-  var ends = @retries_due.values()
-  if @trial_due is some(due) { ends.push(due) }
-  ends.filter(due => due < time_left).max()
+  step_faults = unit.faults_at(@station.name)
+  if not @faults.may_try(at, step_faults, time_left) { return false }
+  step_faults == 0 or not posts.any(other => other.has_fewer_faults(unit, step_faults))
 }
 
 pub type Bench {
@@ -234,7 +181,7 @@ fn Bench.first_in_line(self, post: Post, step: Str, time_left: Duration) -> Size
     }
   }
 
-  if not post.may_work(time_left) { return none }
+  if not post.faults.may_work(time_left) { return none }
   post.first_accepted(@lines[step], @units, @posts, time_left)
 }
 
@@ -302,7 +249,7 @@ pub fn Bench.start(edit self, station: Size, time_left: Duration) -> Job? {
     }) < 6 and (old self).could_start((old @posts)[station], at, time_left)
   }
 
-  claim result is none or (old @posts)[station].may_work(time_left)
+  claim result is none or (old @posts)[station].faults.may_work(time_left)
   claim if result is none { identical(self, old self) }
 
   at = try @next_for(@posts[station], time_left)
@@ -336,21 +283,26 @@ pub fn Bench.finish(edit self, station: Size, outcome: Outcome, time_left: Durat
   }
 
   // A fault that leaves the station out of service keeps it from all work for ten minutes.
-  claim if outcome is :station_error | :no_answer and not @posts[station].is_in_service() {
+  claim if outcome is :station_error | :no_answer and not @posts[station].faults.is_in_service() {
     every later: Duration {
-      later <= time_left - 10m or not @posts[station].may_work(later)
+      later <= time_left - 10m or not @posts[station].faults.may_work(later)
     }
   }
 
   edit post = @posts[station]
   at = post.holds.take() else panic("only a station with a job finishes one")
-  was_in_service = post.is_in_service()
+  was_in_service = post.faults.is_in_service()
   @units[at].record(post.station.name, outcome)
-  post.note(at, @units[at], outcome, time_left)
+  match outcome {
+    :passed | :failed => post.faults.count_verdict()
+    :station_error | :no_answer =>
+      post.faults.count_fault(at, @units[at].faults_at(post.station.name), time_left)
+    :interrupted => {}
+  }
 
   join_line(edit @lines, at, @units[at])
   grade: Text? = if @units[at].next is :award(awarded) { awarded.name } else { none }
-  Aftermath { grade, was_in_service, is_in_service: post.is_in_service() }
+  Aftermath { grade, was_in_service, is_in_service: post.faults.is_in_service() }
 }
 
 // When the next of this station's rests ends, and so when it should ask for work again.
@@ -370,7 +322,7 @@ pub fn Bench.next_rest_end(self, station: Size, time_left: Duration) -> Duration
 
   claim if result is some(due) { due < time_left }
 
-  @posts[station].next_rest_end(time_left)
+  @posts[station].faults.next_rest_end(time_left)
 }
 
 // Whether nothing is running, and nothing more can start, now or after any wait.
@@ -397,7 +349,7 @@ pub fn Bench.is_stranded(self, unit: Unit) -> Bool {
   claim result
     == (unit.next is :run(step) and every post in @posts {
       if post.station.steps.has(step.name) {
-        not post.is_in_service() or unit.faults_at(post.station.name) >= 3
+        not post.faults.is_in_service() or unit.faults_at(post.station.name) >= 3
       }
     })
 
@@ -417,7 +369,7 @@ pub proof fn stations_never_wait_for_each_other(bench: Bench, at: Size, time_lef
 }
 
 pub fn Bench.out_of_service(self) -> List<Text> {
-  @posts.filter(post => not post.is_in_service()).map(post => copy post.station.name)
+  @posts.filter(post => not post.faults.is_in_service()).map(post => copy post.station.name)
 }
 
 // Whether these are the tablets on the bench, in order, with the runs that they carried over.
