@@ -305,8 +305,8 @@ pub fn Bench.finish(edit self, station: Size, outcome: Outcome, time_left: Durat
   Aftermath { grade, was_in_service, is_in_service: post.faults.is_in_service() }
 }
 
-// When the next of this station's rests ends, and so when it should ask for work again.
-pub fn Bench.next_rest_end(self, station: Size, time_left: Duration) -> Duration? {
+// How long it is until the next of this station's rests ends, and it should ask for work again.
+pub fn Bench.time_to_rest_end(self, station: Size, time_left: Duration) -> Duration? {
   require station < @posts.size
 
   // A station never sleeps past a time at which it could begin a job that it can't begin now.
@@ -315,14 +315,14 @@ pub fn Bench.next_rest_end(self, station: Size, time_left: Duration) -> Duration
       if later <= time_left
           and @could_start(@posts[station], at, later)
           and not @could_start(@posts[station], at, time_left) {
-        result is some(due) and later <= due
+        result is some(wait) and later <= time_left - wait
       }
     }
   }
 
-  claim if result is some(due) { due < time_left }
+  claim if result is some(wait) { wait > 0s }
 
-  @posts[station].faults.next_rest_end(time_left)
+  @posts[station].faults.time_to_rest_end(time_left)
 }
 
 // Whether nothing is running, and nothing more can start, now or after any wait.

@@ -88,7 +88,7 @@ fn bench_at_the_board() -> Bench {
 test "after three faults, a station leaves a step alone for ten minutes, and takes others" {
   var bench = bench_at_the_board()
   expect bench.work(rig, [:no_answer, :no_answer, :no_answer, :failed]) == "T1 T1 T1 T2"
-  expect bench.next_rest_end(rig, 8h) == 8h - 10m
+  expect bench.time_to_rest_end(rig, 8h) == 10m
   expect bench.begin(rig, 8h - 10m + 1us) == "idle"
   expect bench.begin(rig, 8h - 10m) == "T1 board"
 }
@@ -135,7 +135,7 @@ fn bench_with_a_charger_out() -> Bench {
 
 test "a trial is due ten minutes after each fault, and takes a tablet that the rules allow" {
   var bench = bench_with_a_charger_out()
-  expect bench.next_rest_end(charger, 8h) == 8h - 10m
+  expect bench.time_to_rest_end(charger, 8h) == 10m
   expect bench.begin(charger, 8h - 10m + 1us) == "idle"
   expect bench.work(charger, [:no_answer, :passed], 8h - 10m) == "T4"
 

@@ -23,7 +23,7 @@ fn ShiftClock.real_time(self, shift_time: Duration) -> Duration {
   shift_time.micros().ceil_div(@speed) * 1us
 }
 
-shared port Floor = Bench { start, finish, next_rest_end, is_done, snapshot }
+shared port Floor = Bench { start, finish, time_to_rest_end, is_done, snapshot }
 
 // Wakes the idle stations when there may be work for them, or none left for anyone.
 const changed = tasks.Notify.new()
@@ -90,10 +90,9 @@ fn wait_for_job(station: Size, clock: ShiftClock) -> Job? {
     if Floor.start(station, time_left) is some(job) { return job }
     if Floor.is_done(time_left) { break }
 
-    match Floor.next_rest_end(station, time_left) {
+    match Floor.time_to_rest_end(station, time_left) {
       // A wait's own timeout may run a millisecond over, which is seconds of a sped-up shift.
-      some(due) =>
-        _ = tasks.cancel_on_wake(changed, () => Timer.sleep(clock.real_time(time_left - due)))
+      some(wait) => _ = tasks.cancel_on_wake(changed, () => Timer.sleep(clock.real_time(wait)))
       none => _ = changed.wait()
     }
   }
