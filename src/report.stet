@@ -86,6 +86,29 @@ spec fn could_end_as(unit: Unit, grade: Grade) -> Bool {
   }
 }
 
+// The row has the first of the four reasons that applies to this tablet. So a signal never hides a
+// station that needs mending, and a tablet is out of time only if its step is shorter than a shift.
+spec fn gives_first_reason(
+  row: Unfinished,
+  unit: Unit,
+  plan: Plan,
+  done: Bench,
+  was_stopped: Bool,
+) -> Bool {
+  :run(step) = unit.next else return false
+  first: Holdup = if done.is_stranded(unit) {
+    :station_faults
+  } else if step.duration >= plan.shift {
+    :shift_too_short
+  } else if was_stopped {
+    :stopped
+  } else {
+    :out_of_time
+  }
+
+  row.serial == unit.serial and row.reason == first
+}
+
 pub fn of(plan: Plan, done: Bench, was_stopped: Bool) -> Report {
   // Each tablet is listed once: as graded if it has its grade, and otherwise as unfinished.
   claim result.graded.map(row => row.serial)
@@ -111,27 +134,8 @@ pub fn of(plan: Plan, done: Bench, was_stopped: Bool) -> Report {
     any unit in done.units { describes_unfinished(row, unit) }
   }
 
-  // A station that needs mending is never hidden by a signal, and no other holdup is blamed on one.
   claim every row in result.unfinished {
-    any unit in done.units {
-      row.serial == unit.serial and (row.reason is :station_faults) == done.is_stranded(unit)
-    }
-  }
-
-  claim every row in result.unfinished {
-    row.reason is :station_faults | :shift_too_short or (row.reason is :stopped) == was_stopped
-  }
-
-  // A tablet is out of time only if another such shift has room for its step. If none has, the
-  // report says so, unless it blames a station.
-  claim every row in result.unfinished {
-    any unit in done.units {
-      row.serial == unit.serial
-        and unit.next is :run(step)
-        and (row.reason is not :out_of_time or step.duration < plan.shift)
-        and (row.reason is :station_faults
-          or (row.reason is :shift_too_short) == (step.duration >= plan.shift))
-    }
+    any unit in done.units { gives_first_reason(row, unit, plan, done, was_stopped) }
   }
 
   var graded = List<Graded>(), unfinished = List<Unfinished>()
@@ -183,22 +187,31 @@ spec fn is_over_limit(unit: Unit, awarded: Grade, test_name: Str) -> Bool {
 fn drop_reason(unit: Unit, awarded: Grade, test_name: Str) -> DropReason {
   claim (result is :over_limit) == is_over_limit(unit, awarded, test_name)
 
-  if grading.is_dead(unit.results) { return :would_not_charge }
-  var reason = DropReason.cannot_change_grade
-  for grade in unit.rules.grades {
-    could_lift = grade.cents > awarded.cents
-      and grade.is_possible(unit.results)
-      and grade.requires.any(step => step.name == test_name)
-    if not could_lift { continue }
-    if grade.is_worth_testing_for(unit.results, awarded)
-        and not unit.rules.can_afford(grade, unit.results, unit.spent) {
-      return :over_limit
-    }
-
-    reason = :cannot_repay_cost
+  grades = unit.rules.grades
+  if grading.is_dead(unit.results) {
+    :would_not_charge
+  } else if grades.any(
+    grade => could_lift(unit, awarded, grade, test_name) and is_priced_out(unit, awarded, grade)
+  ) {
+    :over_limit
+  } else if grades.any(grade => could_lift(unit, awarded, grade, test_name)) {
+    :cannot_repay_cost
+  } else {
+    :cannot_change_grade
   }
+}
 
-  reason
+// Whether `goal` is a better grade that's still possible, and requires this test.
+fn could_lift(unit: Unit, awarded: Grade, goal: Grade, test_name: Str) -> Bool {
+  goal.cents > awarded.cents
+    and goal.is_possible(unit.results)
+    and goal.requires.any(step => step.name == test_name)
+}
+
+// Whether `goal` would repay its tests, but doesn't fit the spending limit.
+fn is_priced_out(unit: Unit, awarded: Grade, goal: Grade) -> Bool {
+  goal.is_worth_testing_for(unit.results, awarded)
+    and not unit.rules.can_afford(goal, unit.results, unit.spent)
 }
 
 fn unfinished_row(unit: Unit, waiting_for: Str, reason: Holdup) -> Unfinished {
