@@ -5,7 +5,8 @@ import sorted { SortedMap }
 import ./faults { FaultRecord, quick_tries }
 import ./grading { Step }
 import ./plan { Plan, Station }
-import ./unit { Outcome, Unit, are_same_tablets, has_one_more_run }
+import ./runs { Outcome }
+import ./unit { Unit, are_same_tablets, has_one_more_run }
 
 // `number` counts the station's jobs, from 1.
 pub data Job { station: Text, number: Int, serial: Text, step: Step }

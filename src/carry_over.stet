@@ -3,8 +3,9 @@ import json
 import ./input { are_distinct, refuse }
 import ./plan { Plan }
 import ./report { Report }
+import ./runs { Run, are_in_order }
 import ./serial { is_plain }
-import ./unit { Run, Unit, are_in_order }
+import ./unit { Unit }
 
 // All that's believed of a row.
 data Row { serial: Str, model: Str, runs: [Run], is_unfinished: Bool }
@@ -149,7 +150,7 @@ fn check_rows(rows: [Row]) {
   serial.check_distinct(rows.map(row => copy row.serial))
   for row in rows {
     serial.check(row.serial)
-    if unit.find_misstep(row.runs) is some(misstep) { refuse("\"{row.serial}\" {misstep}") }
+    if runs.find_misstep(row.runs) is some(misstep) { refuse("\"{row.serial}\" {misstep}") }
   }
 }
 

@@ -6,7 +6,7 @@ import tasks
 import ./bench { Aftermath, Job }
 import ./grading { Outlet }
 import ./report { Report }
-import ./unit { Outcome, Run }
+import ./runs { Outcome, Run }
 
 // The lines that are waiting to be written.
 pub shared port Backlog = queue.Queue<LogLine> { handle }

@@ -3,8 +3,9 @@ import json { Json }
 import ./bench { Bench }
 import ./grading { Cents, Grade, Outlet }
 import ./plan { Plan }
+import ./runs { Run, shows_pass }
 import ./serial { is_plain }
-import ./unit { Run, Unit, shows_pass }
+import ./unit { Unit }
 
 // A later shift may read this, however old it is. The first reports had no `carried_runs`.
 pub data Report {

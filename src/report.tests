@@ -1,5 +1,5 @@
+import ./runs { Outcome }
 import ./samples { example_plan }
-import ./unit { Outcome }
 
 // The report on one cheap tablet, whose runs at a station named "s" ended in these ways.
 fn report_after(outcomes: [Outcome]) -> Report {

@@ -1,7 +1,8 @@
 // Rules and a plan that the tests share.
 import ./grading { Cents, Grade, Results, Rules, Step }
 import ./plan { Plan }
-import ./unit { Outcome, Run, Unit }
+import ./runs { Outcome, Run }
+import ./unit { Unit }
 
 pub fn step(name: Str, cents: Cents) -> Step { Step { name, cents, duration: 1m } }
 

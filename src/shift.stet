@@ -3,7 +3,8 @@ import tasks
 import ./bench { Bench, Job }
 import ./plan { Plan }
 import ./progress
-import ./unit { Outcome, Unit }
+import ./runs { Outcome }
+import ./unit { Unit }
 
 pub port Stations {
   // `passed` confirms a charge or a wipe. `error` is the station's own failure, not the tablet's.

@@ -1,7 +1,7 @@
 // Carrying over the report of an earlier shift.
 import server/scenarios { run_command, start_command, wait, write_file }
 import /src/report { Dropped, Graded, Unfinished }
-import /src/unit { Run }
+import /src/runs { Run }
 import ./command { expect_carried, expect_refusal, inputs, quiet_inputs, read_report, with_files }
 import ./plans {
   Effort, Plan, TestEntry, all_pass, board, charge, cosmetic, dead_rig, example_with_shift,

@@ -3,8 +3,8 @@ import json
 import server/scenarios { CommandResult, run_command, write_file }
 import /src/main
 import /src/report { Report }
+import /src/runs { Run }
 import /src/samples { plan_text }
-import /src/unit { Run }
 
 const example_pallet: Str = embed "../../example/pallet.csv"
 pub const example_script: Str = embed "../../example/stand-ins.json"

@@ -1,8 +1,8 @@
 // The spending limit.
 import server/scenarios { run_command, start_command, wait, write_file }
 import /src/report { Unfinished }
+import /src/runs { Run }
 import /src/samples { plan_text }
-import /src/unit { Run }
 import ./command {
   expect_carried, expect_refusal, expect_report, grades, inputs, quiet_inputs, read_report,
   with_files,

@@ -1,7 +1,7 @@
 // The reports of earlier shifts, for the tests that carry one over. Their stations, costs and
 // values are those of the default `Plan`.
 import /src/report { Dropped, Graded, Report, Unfinished }
-import /src/unit { Run }
+import /src/runs { Run }
 
 pub const charge_passed = Run { step: "charge", station: "charger", outcome: :passed, cents: 5 }
 pub const wipe_passed = Run { step: "wipe", station: "wiper", outcome: :passed, cents: 150 }
