@@ -1,10 +1,9 @@
 // One tablet on its way through the bench. Its results change only here.
+part same_grade
+
 import ./grading { Decision, Results, Rules, Spending, Step, Verdict }
 import ./runs { Outcome, Run, add_verdict, are_in_order, spending, verdict_of, verdicts_in }
 import ./serial { is_plain }
-
-// All that decides a tablet's next step.
-data Stage { results: Results, spent: Spending }
 
 pub type Unit {
   pub readonly serial: Text,
@@ -16,7 +15,7 @@ pub type Unit {
   // How many of those runs, from the first, were made in earlier shifts.
   pub readonly carried_runs: Size,
   pub readonly next: Decision,
-  // Where it stood at the start of the shift, and after each verdict since.
+  // Where it stood at the start of the shift, and after each verdict since, for same_grade.stet.
   stages: ProofOnly<List<Stage>>,
 }
   claim is_plain(@serial)
@@ -47,17 +46,7 @@ pub type Unit {
   // Only a mandatory step or a free test is ever run in this shift beyond the spending limit.
   claim every at in @carried_runs..@runs.size { is_within_limit(@rules, @runs[..at], @runs[at]) }
   claim @results.entry_list() == verdicts_in(@runs)
-  // It reached its results from the carried ones, by one verdict at a time on the step that they
-  // called for.
-  claim @stages.size > 0
-    and @stages[0].results.entry_list() == verdicts_in(@runs[..@carried_runs])
-    and @stages[0].spent == spending(@runs[..@carried_runs])
-    and identical(@stages[@stages.size - 1], @stage())
-  claim every at in 1..@stages.size {
-    @rules.decide(@stages[at - 1].results, @stages[at - 1].spent) is :run(step)
-      and @results.get(step.name) is some(verdict)
-      and is_extended(@stages[at - 1], @stages[at], step, verdict)
-  }
+  claim went_by_stages(@stages, @rules, @runs[..@carried_runs], @stage())
   claim every method { is_same_tablet(old self, self) }
 
 spec fn is_within_limit(rules: Rules, earlier: [Run], run: Run) -> Bool {
@@ -65,14 +54,6 @@ spec fn is_within_limit(rules: Rules, earlier: [Run], run: Run) -> Bool {
   run.cents == 0
     or spending(earlier) + run.cents <= limit
     or any step in rules.mandatory { step.name == run.step }
-}
-
-spec fn Unit.stage(self) -> Stage { Stage { results: @results, spent: @spent } }
-
-spec fn is_extended(was: Stage, now: Stage, step: Step, verdict: Verdict) -> Bool {
-  now.results.entry_list()
-      == was.results.entry_list() + [MapEntry { key: step.name, value: verdict }]
-    and now.spent == was.spent + step.cents
 }
 
 // Whether these are one tablet, with the same rules and carried runs, whatever it has had since.
@@ -167,92 +148,4 @@ pub fn Unit.faults_at(self, station: Str) -> Int {
   @runs[@carried_runs..].count(
     run => run.step == step.name and run.station == station and run.outcome.is_fault()
   )
-}
-
-// Whether no step passed for one of these and failed for the other. Their faults may be anything.
-spec fn are_consistent(a: Unit, b: Unit) -> Bool {
-  every run in a.runs {
-    every other in b.runs {
-      if run.step == other.step
-          and run.outcome is :passed | :failed
-          and other.outcome is :passed | :failed {
-        run.outcome == other.outcome
-      }
-    }
-  }
-}
-
-// Take one tablet through two shifts, say one with faults and one without. If it's graded in both,
-// it has the same grade, since it went through the same stages.
-pub proof fn faults_never_change_a_grade(a: Unit, b: Unit) {
-  require is_same_tablet(a, b) and are_consistent(a, b)
-
-  claim if a.next is :award(one) and b.next is :award(other) { one == other }
-
-  maps_go_by_entries()
-  stages_match(a, b, 0, min(a.stages.size, b.stages.size) - 1)
-}
-
-// Take one tablet through several shifts on the same plan, each of which carries over the runs of
-// the one before, and through one long shift. If it's graded in both, it has the same grade.
-pub proof fn several_shifts_grade_like_one(shifts: [Unit], long: Unit) {
-  require shifts.size > 0 and is_same_tablet(shifts[0], long) and are_carried_on(shifts, long)
-
-  claim if shifts[shifts.size - 1].next is :award(one) and long.next is :award(other) {
-    one == other
-  }
-
-  if long.next is :award(_) { ends_at_a_stage(shifts, long, shifts.size - 1) }
-}
-
-// Each shift begins with the runs of the one before, and has the rules and defects of `long`.
-spec fn are_carried_on(shifts: [Unit], long: Unit) -> Bool {
-  every day, unit in shifts {
-    unit.rules == long.rules
-      and are_consistent(unit, long)
-      and (day == 0 or unit.runs[..unit.carried_runs] == shifts[day - 1].runs)
-  }
-}
-
-proof fn ends_at_a_stage(shifts: [Unit], long: Unit, day: Int) {
-  require 0 <= day < shifts.size
-    and is_same_tablet(shifts[0], long)
-    and are_carried_on(shifts, long)
-  require long.next is :award(_)
-
-  claim any stage in long.stages { identical(stage, shifts[day].stage()) }
-
-  maps_go_by_entries()
-  if day > 0 { ends_at_a_stage(shifts, long, day - 1) }
-  unit = shifts[day]
-  began = if day == 0 { long.stages[0] } else { shifts[day - 1].stage() }
-  prove began.results.entry_list() == unit.stages[0].results.entry_list()
-  prove identical(began.results, unit.stages[0].results)
-  prove identical(began, unit.stages[0])
-  if long.stages.find_where(stage => identical(stage, unit.stages[0])) is some(from) {
-    stages_match(unit, long, from, min(unit.stages.size, long.stages.size - from) - 1)
-  }
-}
-
-// If `a` began at `b`'s stage `from`, they went on together.
-proof fn stages_match(a: Unit, b: Unit, from: Int, at: Int) {
-  require a.rules == b.rules and are_consistent(a, b)
-  require 0 <= at < a.stages.size and 0 <= from and from + at < b.stages.size
-  require identical(a.stages[0], b.stages[from])
-
-  claim identical(a.stages[at], b.stages[from + at])
-
-  maps_go_by_entries()
-  if at > 0 {
-    stages_match(a, b, from, at - 1)
-
-    // Both had the same step next, and it gave them the same verdict.
-    if a.rules.decide(a.stages[at - 1].results, a.stages[at - 1].spent) is :run(step) {
-      prove a.results.has(step.name) and b.results.has(step.name)
-      prove a.results.get(step.name) == b.results.get(step.name)
-      prove a.stages[at].results.entry_list() == b.stages[from + at].results.entry_list()
-      prove identical(a.stages[at].results, b.stages[from + at].results)
-      prove a.stages[at].spent == b.stages[from + at].spent
-    }
-  }
 }
