@@ -1,5 +1,5 @@
 // A tablet's runs: the order that they may come in, and the results and spending that they show.
-import ./grading { Cents, Results, Verdict, charge, wipe }
+import ./grading { Cents, Results, Spending, Verdict, charge, wipe }
 
 // How a step ended. Only the first two say anything about the tablet.
 pub type Outcome = passed | failed | station_error | no_answer | interrupted
@@ -47,6 +47,7 @@ pub spec fn are_in_order(runs: [Run]) -> Bool {
   every at, run in runs { may_follow(runs[..at], run.step) }
 }
 
+// The passes and failures, in the order that they came.
 pub spec fn verdicts_in(runs: [Run]) -> [MapEntry<Text, Verdict>] {
   runs.filter(run => run.outcome is :passed | :failed).map(run => MapEntry {
     key: run.step,
@@ -54,6 +55,7 @@ pub spec fn verdicts_in(runs: [Run]) -> [MapEntry<Text, Verdict>] {
   })
 }
 
+// Every result comes from a run with that verdict, and no run's pass or failure is lost.
 pub spec fn are_results_of(results: Results, runs: [Run]) -> Bool {
   (every name, verdict in results {
     any run in runs { run.step == name and verdict_of(run.outcome) == verdict }
@@ -63,20 +65,23 @@ pub spec fn are_results_of(results: Results, runs: [Run]) -> Bool {
     }
 }
 
-pub fn add_verdict(edit results: Results, run: Run) {
-  if verdict_of(run.outcome) is some(verdict) { results[run.step] = verdict }
+// Adds a run to a tablet's results and spending. One that gave no verdict changes neither.
+pub fn count_run(edit results: Results, edit spent: Spending, run: Run) {
+  verdict = verdict_of(run.outcome) else return
+  results[run.step] = verdict
+  spent += run.cents
 }
 
 // Describes the first of these runs that the bench couldn't have made.
 pub fn find_misstep(runs: [Run]) -> Text? {
   claim (result is none) == are_in_order(runs)
 
-  var results = Results()
+  var results = Results(), spent: Spending = 0
   for at, run in runs {
     invariant are_in_order(runs[..at]) and are_results_of(results, runs[..at])
 
     if objection(results, run.step) is some(why) { return "has a run of \"{run.step}\" {why}" }
-    add_verdict(edit results, run)
+    count_run(edit results, edit spent, run)
   }
 
   none

@@ -2,7 +2,9 @@
 part same_grade
 
 import ./grading { Decision, Results, Rules, Spending, Step, Verdict }
-import ./runs { Outcome, Run, add_verdict, are_in_order, spending, verdict_of, verdicts_in }
+import ./runs {
+  Outcome, Run, are_in_order, are_results_of, count_run, spending, verdict_of, verdicts_in,
+}
 import ./serial { is_plain }
 
 pub type Unit {
@@ -20,7 +22,12 @@ pub type Unit {
 }
   claim is_plain(@serial)
   claim @carried_runs <= @runs.size
+  claim are_in_order(@runs)
+  // Its results and its spending are just what its runs show.
+  claim are_results_of(@results, @runs)
   claim @spent == spending(@runs)
+  // Only a mandatory step or a free test is ever run in this shift beyond the spending limit.
+  claim every at in @carried_runs..@runs.size { is_within_limit(@rules, @runs[..at], @runs[at]) }
   // What happens next depends only on the verdicts and their cost, and never on the faults.
   claim @next == @rules.decide(@results, @spent)
   // It only waits for a step that it hasn't had, and that's mandatory or could repay its cost.
@@ -34,17 +41,8 @@ pub type Unit {
   }
   // It only has a grade that it has earned.
   claim if @next is :award(grade) { grade.is_earned(@results) }
-  // Every pass comes from a run that passed, and every failure from one that failed.
-  claim every name, verdict in @results {
-    any run in @runs { run.step == name and verdict_of(run.outcome) == verdict }
-  }
-  // No run's pass or failure is lost.
-  claim every run in @runs {
-    if verdict_of(run.outcome) is some(verdict) { @results.get(run.step) == verdict }
-  }
-  claim are_in_order(@runs)
-  // Only a mandatory step or a free test is ever run in this shift beyond the spending limit.
-  claim every at in @carried_runs..@runs.size { is_within_limit(@rules, @runs[..at], @runs[at]) }
+  // These two are for comparing shifts. `are_results_of` says what a lookup finds, but `decide` is
+  // only known to treat two Maps alike if their entries are also in the same order.
   claim @results.entry_list() == verdicts_in(@runs)
   claim went_by_stages(@stages, @rules, @runs[..@carried_runs], @stage())
   claim every method { is_same_tablet(old self, self) }
@@ -76,9 +74,8 @@ pub fn Unit.new(serial: Str, model: Str, rules: Frozen<Rules>, carried: [Run] = 
   claim result.runs == carried and result.carried_runs == carried.size
   claim if carried.is_empty() { result.results.is_empty() }
 
-  var results = Results()
-  for run in carried { add_verdict(edit results, run) }
-  spent = carried.filter(run => run.outcome is :passed | :failed).sum(run => i128(run.cents))
+  var results = Results(), spent: Spending = 0
+  for run in carried { count_run(edit results, edit spent, run) }
   next = rules.decide(results, spent)
   Unit {
     serial,
@@ -125,10 +122,9 @@ pub fn Unit.record(edit self, station: Str, outcome: Outcome) {
   :run(step) = @next else panic("a graded tablet isn't sent to a station")
   run = Run { step: step.name, station, outcome, cents: step.cents }
   prove is_within_limit(@rules, @runs, run)
+  count_run(edit @results, edit @spent, run)
   @runs.push(run)
-  if verdict_of(outcome) is some(verdict) {
-    @results[step.name] = verdict
-    @spent += step.cents
+  if verdict_of(outcome) is not none {
     @next = @rules.decide(@results, @spent)
     @stages = proof_only(@stages + [Stage { results: @results, spent: @spent }])
   }
