@@ -1,7 +1,7 @@
 // Runs the command on generated plans, tablets and faults, and judges its report by the spec's
 // words. This uses none of the program's code but main.
 import json { Json }
-import server/scenarios { run_command, write_file }
+import server/scenarios { CommandResult, run_command, write_file }
 import ./main
 
 // The ranges are narrow, so that a test's cost is often close to what it could add.
@@ -130,6 +130,8 @@ fn World.plan(self, shift_seconds: Int) -> Text {
 }
 
 // A tablet's serial is its position in `tablets`.
+fn all_serials(tablets: [Tablet]) -> List<Int> { List.filled_by(tablets.size, at => at) }
+
 fn pallet(tablets: [Tablet], serials: [Int]) -> Text {
   var text = "serial,model\n"
   for at in serials { text.add("{at},{tablets[at].model}\n") }
@@ -318,79 +320,70 @@ fn read_listing(output: Str) -> Listing {
   json.decode<Listing>(output) catch _ { panic("there's a report") }
 }
 
-// Returns the report of a shift whose pallet has the tablets in `listed`, and which carries over
-// the report `earlier`, if there is one.
-fn report_of(
+// The pallet has the tablets in `listed`, and `earlier` is the report to carry over.
+data Shift {
+  plan: Text,
+  tablets: List<Tablet>,
+  listed: List<Int>,
+  breakdowns: List<Breakdown>,
+  earlier: Text?,
+}
+
+fn Shift.carried(self) -> Listing {
+  @earlier.map(report => read_listing(report)) else Listing { graded: [], unfinished: [] }
+}
+
+// The tablets that the shift has to report, in order.
+fn Shift.serials(self) -> List<Int> {
+  serials_of(@carried().unfinished).filter(serial => not @listed.has(serial)) + @listed
+}
+
+fn Shift.run(self) -> CommandResult {
+  scripted = Set.of(@serials() + serials_of(@carried().graded)).keys()
+  write_file("plan", @plan)
+  write_file("pallet", pallet(@tablets, @listed))
+  write_file("script", script(@tablets, scripted, @breakdowns))
+  write_file("earlier", @earlier else "")
+  option = if @earlier is none { "" } else { " --carry-over earlier" }
+  run_command("plan pallet script --quiet{option}")
+}
+
+fn check_each_listed_once(listing: Listing, serials: [Int]) {
+  expect serials_of(listing.rows()).sorted() == serials.sorted()
+  for found in [serials_of(listing.graded), serials_of(listing.unfinished)] {
+    expect found == serials.filter(serial => found.has(serial))
+  }
+}
+
+fn check_carried_runs(listing: Listing, carried: Listing) {
+  for row in listing.rows() {
+    expect row.runs[..row.carried_runs] == (carried.row(row.serial)?.runs else [])
+  }
+}
+
+// Runs a shift, judges all that needs no other shift to compare with, and returns its report.
+fn run_and_check(
   plan: Str,
   tablets: [Tablet],
   listed: [Int],
   breakdowns: [Breakdown],
   earlier: Text?,
 ) -> Text {
-  before = read_listing(earlier else `{"graded": [], "unfinished": []}`)
-  serials = serials_of(before.unfinished).filter(serial => not listed.has(serial)) + listed
-  write_file("plan", plan)
-  write_file("pallet", pallet(tablets, listed))
-  write_file(
-    "script",
-    script(tablets, Set.of(serials + serials_of(before.graded)).keys(), breakdowns),
-  )
-  write_file("earlier", earlier else "")
-  option = if earlier is none { "" } else { " --carry-over earlier" }
-  ended = run_command("plan pallet script --quiet{option}")
+  shift = Shift { plan, tablets, listed, breakdowns, earlier }
+  ended = shift.run()
   listing = read_listing(ended.stdout)
   expect ended.exit_code == if listing.unfinished.is_empty() { 0 } else { 1 }
-
-  expect serials_of(listing.rows()).sorted() == serials.sorted()
-  for found in [serials_of(listing.graded), serials_of(listing.unfinished)] {
-    expect found == serials.filter(serial => found.has(serial))
-  }
-
-  for row in listing.rows() {
-    expect row.runs[..row.carried_runs] == (before.row(row.serial)?.runs else [])
-  }
-
+  check_each_listed_once(listing, shift.serials())
+  check_carried_runs(listing, shift.carried())
   file = json.decode<PlanFile>(plan) catch _ { panic("the model wrote the plan") }
   for row in listing.unfinished { file.check_reason(row) }
 
   ended.stdout
 }
 
-fn work_shift(plan: Str, tablets: [Tablet], breakdowns: [Breakdown]) -> Listing {
-  read_listing(report_of(plan, tablets, List.filled_by(tablets.size, at => at), breakdowns, none))
-}
-
-test "every report obeys the spec, and faults never change a grade" (
-  world: World,
-  tablets: Tablets,
-  breakdowns: Breakdowns,
-  short_shift: ShortShift?,
-) with scenarios {
-  scenarios.run(main.main, autostart: false, () => {
-    calm = work_shift(world.plan(28800), tablets, [])
-    rough = work_shift(world.plan(short_shift else 28800), tablets, breakdowns)
-    expect calm.unfinished.is_empty()
-
-    for row in calm.graded + rough.graded {
-      at = number(row.serial)
-      world.check_runs(row, tablets[at])
-      world.check_graded(row)
-      expect row.grade == calm.graded[at].grade and row.route() == calm.graded[at].route()
-    }
-
-    for row in rough.unfinished {
-      at = number(row.serial)
-      world.check_runs(row, tablets[at])
-      world.check_unfinished(row, calm.graded[at])
-    }
-  })
-}
-
-// `is_listed` says which tablets are on the day's pallet.
-data Day { seconds: ShortShift, breakdowns: Breakdowns, is_listed: [Bool; 6] }
-
-fn Day.listed(self, tablets: [Tablet]) -> List<Int> {
-  List.filled_by(tablets.size, at => at).filter(at => @is_listed[at])
+// The same, for a shift that has every tablet and carries nothing over.
+fn run_and_check_all(plan: Str, tablets: [Tablet], breakdowns: [Breakdown]) -> Listing {
+  read_listing(run_and_check(plan, tablets, all_serials(tablets), breakdowns, none))
 }
 
 // `calm` is what a whole shift with no faults makes of the same tablets.
@@ -399,6 +392,7 @@ fn World.check_day(self, tablets: [Tablet], listing: Listing, calm: Listing) {
   for row in listing.rows() {
     same = calm.row(row.serial) else panic("it's in both shifts")
     @check_runs(row, tablets[number(row.serial)])
+    expect (row.grade is none) == listing.unfinished.has(row)
     if row.grade is none {
       @check_unfinished(row, same)
     } else {
@@ -408,23 +402,49 @@ fn World.check_day(self, tablets: [Tablet], listing: Listing, calm: Listing) {
   }
 }
 
+test "every report obeys the spec, and faults never change a grade" (
+  world: World,
+  tablets: Tablets,
+  breakdowns: Breakdowns,
+  short_shift: ShortShift?,
+) with scenarios {
+  scenarios.run(main.main, autostart: false, () => {
+    calm = run_and_check_all(world.plan(28800), tablets, [])
+    rough = run_and_check_all(world.plan(short_shift else 28800), tablets, breakdowns)
+    world.check_day(tablets, calm, calm)
+    world.check_day(tablets, rough, calm)
+  })
+}
+
+// `is_listed` says which tablets are on the day's pallet.
+data Day { seconds: ShortShift, breakdowns: Breakdowns, is_listed: [Bool; 6] }
+
+fn Day.listed(self, tablets: [Tablet]) -> List<Int> {
+  all_serials(tablets).filter(at => @is_listed[at])
+}
+
 test "several shifts give the grades that one long shift would" (
   world: World,
   tablets: Tablets,
   days: [Day; 3],
 ) with scenarios {
   scenarios.run(main.main, autostart: false, () => {
-    long = work_shift(world.plan(28800), tablets, [])
+    long = run_and_check_all(world.plan(28800), tablets, [])
     var earlier: Text? = none
     for day in days {
-      printed =
-        report_of(world.plan(day.seconds), tablets, day.listed(tablets), day.breakdowns, earlier)
+      printed = run_and_check(
+        world.plan(day.seconds),
+        tablets,
+        day.listed(tablets),
+        day.breakdowns,
+        earlier,
+      )
       world.check_day(tablets, read_listing(printed), long)
       earlier = printed
     }
 
     // With an empty pallet and enough time, the leftovers are all finished.
-    last = read_listing(report_of(world.plan(28800), tablets, [], [], earlier))
+    last = read_listing(run_and_check(world.plan(28800), tablets, [], [], earlier))
     world.check_day(tablets, last, long)
     expect last.unfinished.is_empty()
   })
@@ -440,11 +460,11 @@ test "a shift may be too short for a step, and the next still finishes every tab
   offset: Offset,
 ) with scenarios {
   scenarios.run(main.main, autostart: false, () => {
-    all = List.filled_by(tablets.size, at => at)
-    long = work_shift(world.plan(28800), tablets, [])
-    var earlier = report_of(world.plan(first.seconds), tablets, all, first.breakdowns, none)
+    all = all_serials(tablets)
+    long = run_and_check_all(world.plan(28800), tablets, [])
+    var earlier = run_and_check(world.plan(first.seconds), tablets, all, first.breakdowns, none)
     for seconds in [60, 70, 90, 28800] {
-      earlier = report_of(world.plan(seconds + offset), tablets, all, [], earlier)
+      earlier = run_and_check(world.plan(seconds + offset), tablets, all, [], earlier)
       world.check_day(tablets, read_listing(earlier), long)
     }
 
@@ -458,14 +478,14 @@ test "after a change of plan, today's decides, and faults still never change a g
   days: [Day; 2],
 ) with scenarios {
   scenarios.run(main.main, autostart: false, () => {
-    all = List.filled_by(tablets.size, at => at)
-    earlier = report_of(worlds[0].plan(days[0].seconds), tablets, all, days[0].breakdowns, none)
+    all = all_serials(tablets)
+    earlier = run_and_check(worlds[0].plan(days[0].seconds), tablets, all, days[0].breakdowns, none)
 
     (world, day) = (worlds[1], days[1])
     listed = day.listed(tablets)
-    calm = read_listing(report_of(world.plan(28800), tablets, listed, [], earlier))
+    calm = read_listing(run_and_check(world.plan(28800), tablets, listed, [], earlier))
     rough =
-      read_listing(report_of(world.plan(day.seconds), tablets, listed, day.breakdowns, earlier))
+      read_listing(run_and_check(world.plan(day.seconds), tablets, listed, day.breakdowns, earlier))
     world.check_day(tablets, calm, calm)
     world.check_day(tablets, rough, calm)
   })
