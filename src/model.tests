@@ -2,6 +2,7 @@
 // words. This uses none of the program's code but main.
 import json { Json }
 import server/scenarios { CommandResult, run_command, write_file }
+import ./cases/plans { Effort, Grade, Plan, Station, TestEntry }
 import ./main
 
 // The ranges are narrow, so that a test's cost is often close to what it could add.
@@ -84,49 +85,37 @@ fn World.cents(self, step: Step) -> Int {
   if step is :charge { charge_cents } else { wipe_cents }
 }
 
-data PlanFile is Json {
-  shift_seconds: Int,
-  spending_limit_cents: Int?,
-  charge: Effort,
-  wipe: Effort,
-  tests: List<TestEntry>,
-  grades: List<GradeEntry>,
-  values: Map<Text, Map<Text, Int>>,
-  stations: List<StationEntry>,
-}
+fn names(steps: [Step]) -> List<Text> { steps.map(step => "{step}") }
 
-data Effort { cents: Int, seconds: Int }
-data TestEntry { name: Test, cents: Int, seconds: Int, mandatory: Bool }
-data GradeEntry { name: Text, outlet: Outlet, requires: List<Step> }
-data StationEntry { name: Text, steps: List<Step> }
-
-fn World.plan(self, shift_seconds: Int) -> Text {
-  var grades = List<GradeEntry>(), values = Map<Text, Map<Text, Int>>()
+fn World.plan(self, shift_seconds: Int) -> Plan {
+  var grades = List<Grade>(), stations = List<Station>()
   for at, tier in @grades() {
-    grades.push(GradeEntry { name: "{at}", outlet: tier.outlet, requires: flagged(tier.requires) })
-    for model in Model.all {
-      values.get_or_insert(model.name, Map()).put("{at}", tier.values[Int(model)])
-    }
+    grades.push(Grade {
+      name: "{at}",
+      outlet: tier.outlet.name,
+      requires: names(flagged(tier.requires)),
+    })
   }
 
-  var stations = List<StationEntry>()
-  for at, steps in @stations() { stations.push(StationEntry { name: "{at}", steps }) }
+  for at, steps in @stations() { stations.push(Station { name: "{at}", steps: names(steps) }) }
 
-  json.encode(PlanFile {
+  Plan {
     shift_seconds,
     spending_limit_cents: @limit,
     charge: Effort { cents: charge_cents, seconds: 90 },
     wipe: Effort { cents: wipe_cents, seconds: 70 },
     tests: Test.all.map(test => TestEntry {
-      name: test,
+      name: test.name,
       cents: @costs[Int(test)],
       seconds: 60,
       mandatory: @is_mandatory[Int(test)],
     }),
     grades,
-    values,
+    values: Model.all.map(
+      model => ("{model}", @grades().map(tier => Int(tier.values[Int(model)])))
+    ),
     stations,
-  })
+  }
 }
 
 // A tablet's serial is its position in `tablets`.
@@ -298,11 +287,11 @@ fn World.check_unfinished(self, row: Row, calm: Row) {
 }
 
 // The model's shifts are never stopped.
-fn PlanFile.check_reason(self, row: Row) {
+fn Plan.check_reason(self, row: Row) {
   seconds = match row.waiting_for else panic("it's waiting") {
     :charge => @charge.seconds
     :wipe => @wipe.seconds
-    else => @tests.first_where(test => test.name.step() == row.waiting_for)?.seconds
+    else => @tests.first_where(test => Step.from_name(test.name) == row.waiting_for)?.seconds
       else panic("it's a test")
   }
 
@@ -322,7 +311,7 @@ fn read_listing(output: Str) -> Listing {
 
 // The pallet has the tablets in `listed`, and `earlier` is the report to carry over.
 data Shift {
-  plan: Text,
+  plan: Plan,
   tablets: List<Tablet>,
   listed: List<Int>,
   breakdowns: List<Breakdown>,
@@ -340,7 +329,7 @@ fn Shift.serials(self) -> List<Int> {
 
 fn Shift.run(self) -> CommandResult {
   scripted = Set.of(@serials() + serials_of(@carried().graded)).keys()
-  write_file("plan", @plan)
+  write_file("plan", @plan.to_json())
   write_file("pallet", pallet(@tablets, @listed))
   write_file("script", script(@tablets, scripted, @breakdowns))
   write_file("earlier", @earlier else "")
@@ -363,7 +352,7 @@ fn check_carried_runs(listing: Listing, carried: Listing) {
 
 // Runs a shift, judges all that needs no other shift to compare with, and returns its report.
 fn run_and_check(
-  plan: Str,
+  plan: Plan,
   tablets: [Tablet],
   listed: [Int],
   breakdowns: [Breakdown],
@@ -375,14 +364,13 @@ fn run_and_check(
   expect ended.exit_code == if listing.unfinished.is_empty() { 0 } else { 1 }
   check_each_listed_once(listing, shift.serials())
   check_carried_runs(listing, shift.carried())
-  file = json.decode<PlanFile>(plan) catch _ { panic("the model wrote the plan") }
-  for row in listing.unfinished { file.check_reason(row) }
+  for row in listing.unfinished { plan.check_reason(row) }
 
   ended.stdout
 }
 
 // The same, for a shift that has every tablet and carries nothing over.
-fn run_and_check_all(plan: Str, tablets: [Tablet], breakdowns: [Breakdown]) -> Listing {
+fn run_and_check_all(plan: Plan, tablets: [Tablet], breakdowns: [Breakdown]) -> Listing {
   read_listing(run_and_check(plan, tablets, all_serials(tablets), breakdowns, none))
 }
 
