@@ -1,5 +1,6 @@
-// Works generated shifts on faulty stations, and judges when each job began, and when the shift
-// ended, by the words of NOTES.md. It works everything out from a diary of the jobs.
+// A model of all the rules on faults, beside the model of grading in model.tests. It works
+// generated shifts on faulty stations, and judges when each job began, and when the shift ended, by
+// the words of README.md and NOTES.md. It works everything out from a diary of the jobs.
 import sim
 import tasks
 import ./bench { Job }
