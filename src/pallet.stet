@@ -55,6 +55,12 @@ pub fn parse(text: Str, plan: Plan) -> List<Unit> {
   }
 
   serial.check_distinct(rows.map(row => copy row.serial))
+  units_of(rows, plan)
+}
+
+fn units_of(rows: [Row], plan: Plan) -> List<Unit> {
+  claim if succeeds { are_listed(result, rows, plan) }
+
   rows.map(row => Unit.new(row.serial, row.model, plan.rules_for(row.serial, row.model)))
 }
 

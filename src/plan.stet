@@ -133,6 +133,8 @@ fn TestEntry.step(self) -> Step {
 
 // How a tablet of this model is graded. The serial is only for the refusal.
 pub fn Plan.rules_for(self, serial: Str, model: Str) -> Frozen<Rules> {
+  claim if @models.has(model) { succeeds and @models.get(model) == result } else { fails }
+
   @models.get(model) else refuse("\"{serial}\" is a \"{model}\", which has no values in the plan")
 }
 
