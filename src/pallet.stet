@@ -44,10 +44,9 @@ pub fn parse(text: Str, plan: Plan) -> List<Unit> {
   }
 
   rows = csv.decode<Row>(text, ',') catch e {
-    // It stops at the first bad serial, but a stray character is named only if the CSV has no other
-    // mistake, even on a later line.
-    if e is csv.RecordError { column: "serial", .. } {
-      with_strays = serials_with_strays(text) catch other { refuse("{other}") }
+    // A stray character is named only if the CSV has no other mistake, even on a later line.
+    if e is csv.RecordError { column: "serial", line, .. } {
+      with_strays = serials_with_strays(text, line) catch other { refuse("{other}") }
       for cell in with_strays { serial.refuse_strays(cell) }
     }
 
@@ -64,17 +63,15 @@ fn units_of(rows: [Row], plan: Plan) -> List<Unit> {
   rows.map(row => Unit.new(row.serial, row.model, plan.rules_for(row.serial, row.model)))
 }
 
-// Sets aside the serials that have a stray character, and fails as `csv.decode` would on the rest.
-fn serials_with_strays(text: Str) -> List<Text> {
+// Reads on from the line where `csv.decode` stopped. It sets aside the serials that have a stray
+// character, and fails as `csv.decode` would on any other mistake.
+fn serials_with_strays(text: Str, first_line: Int) -> List<Text> {
   var reader = csv.named_reader(text, ','), found = List<Text>()
   column = reader.names.find("serial") else return []
   while reader.next() {
-    is_blank = reader.row.all(cell => cell.is_empty())
-    if serial.find_stray(reader.row[column]) is not none {
-      found.push(reader.row[column])
-    } else if not is_blank {
-      _ = reader.decode<Row>()
-    }
+    if reader.line < first_line or reader.row.all(cell => cell.is_empty()) { continue }
+    cell = reader.row[column]
+    if serial.find_stray(cell) is none { _ = reader.decode<Row>() } else { found.push(cell) }
   }
 
   found
