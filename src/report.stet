@@ -191,11 +191,9 @@ fn drop_reason(unit: Unit, awarded: Grade, test_name: Str) -> DropReason {
   grades = unit.rules.grades
   if grading.is_dead(unit.results) {
     :would_not_charge
-  } else if grades.any(
-    grade => could_lift(unit, awarded, grade, test_name) and is_priced_out(unit, awarded, grade)
-  ) {
+  } else if grades.any(goal => is_priced_out(unit, awarded, goal, test_name)) {
     :over_limit
-  } else if grades.any(grade => could_lift(unit, awarded, grade, test_name)) {
+  } else if grades.any(goal => could_lift(unit, awarded, goal, test_name)) {
     :cannot_repay_cost
   } else {
     :cannot_change_grade
@@ -209,9 +207,10 @@ fn could_lift(unit: Unit, awarded: Grade, goal: Grade, test_name: Str) -> Bool {
     and goal.requires.any(step => step.name == test_name)
 }
 
-// Whether `goal` would repay its tests, but doesn't fit the spending limit.
-fn is_priced_out(unit: Unit, awarded: Grade, goal: Grade) -> Bool {
-  goal.is_worth_testing_for(unit.results, awarded)
+// Whether `goal` is such a grade and would repay its tests, but doesn't fit the spending limit.
+fn is_priced_out(unit: Unit, awarded: Grade, goal: Grade, test_name: Str) -> Bool {
+  could_lift(unit, awarded, goal, test_name)
+    and goal.is_worth_testing_for(unit.results, awarded)
     and not unit.rules.can_afford(goal, unit.results, unit.spent)
 }
 

@@ -179,26 +179,22 @@ test "a grade or a wipe that the runs don't show isn't believed" with scenarios 
   }
 
   earlier = report_json([never_wiped, overgraded], stations_out_of_service: ["wiper"])
-  with_files(
-    slow_rig_plan.to_json(),
-    "serial,model\nT1,kids\nT2,pro\n",
-    `{"defects": {"T1": ["wipe"]}}`,
-    () => {
-      expect_carried(earlier, speed: 1000, exit_code: 0, """
-        T1 kids, not wiped, 2 carried: salvage parts 400c
-          charger charge passed 5c
-          wiper wipe interrupted 150c
-          wiper wipe failed 150c
-          dropped board cannot_change_grade
-          dropped cosmetic cannot_change_grade
-        T2 pro, wiped, 3 carried: salvage parts 3500c
-          charger charge passed 5c
-          wiper wipe passed 150c
-          rig board failed 250c
-          dropped cosmetic cannot_change_grade
-        """)
-    },
-  )
+  script = `{"defects": {"T1": ["wipe"]}}`
+  with_files(slow_rig_plan.to_json(), "serial,model\nT1,kids\nT2,pro\n", script, () => {
+    expect_carried(earlier, speed: 1000, exit_code: 0, """
+      T1 kids, not wiped, 2 carried: salvage parts 400c
+        charger charge passed 5c
+        wiper wipe interrupted 150c
+        wiper wipe failed 150c
+        dropped board cannot_change_grade
+        dropped cosmetic cannot_change_grade
+      T2 pro, wiped, 3 carried: salvage parts 3500c
+        charger charge passed 5c
+        wiper wipe passed 150c
+        rig board failed 250c
+        dropped cosmetic cannot_change_grade
+      """)
+  })
 }
 
 test "without the option, each row has a carried_runs of 0, between wiped and runs" with scenarios {

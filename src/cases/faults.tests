@@ -104,6 +104,7 @@ test "a signal during a rest gives the report, which still blames the station" w
 }
 
 test "a station that's taken out of service is announced and reported" with scenarios {
+  // This leaves rig-1 as the only station that tests the battery, which every tablet needs.
   plan = plan_text.replace(`["battery", "screen", "camera",`, `["camera",`)
   script = `{"faults": [{"station": "rig-1", "kind": "error"}]}`
   with_files(plan: plan, script: script, () => {
