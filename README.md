@@ -1,30 +1,71 @@
 # Returned Tablet Grading Bench
 
-Sorts a pallet of returned tablets for resale, repair or parts in one shift. All the stations work at
-once. Each tablet is charged and wiped, and then tested only while a test could still raise its grade
-and repay its cost. The stations are stand-ins, which act out a script of defects and faults.
+A returns center has one shift to sort a pallet of tablets for resale, repair or parts. This command
+works that shift, with all the stations running at once. It charges and wipes each tablet, runs the
+mandatory tests, and then tests it only while a test could still raise its grade and repay its cost. At
+the end it prints a report, with each tablet's grade and results, and a list of those that are
+unfinished. The stations are stand-ins, which act out a script of defects and faults.
+
+It makes three promises, and each is proved, within the [limits given below](#where-the-proofs-stop).
+1. **No tablet is cleared for resale without a confirmed wipe and a pass on every test that its grade
+   requires.** The bench believes what a station answers, and the runs in a report that you carry over.
+2. **An optional test never starts if it costs more cents than the most it could add.** Each try is
+   judged alone, so a test that's tried again after a station's fault can cost more than that in all.
+3. **A station fault never lowers a grade.** The tablet gets the grade that it would have had without
+   the fault, or is listed as unfinished.
+
+## Running a shift
+Build the program, and give it a plan, a pallet and a script for the stand-ins:
 
     stet build
     tmp/main example/plan.json example/pallet.csv example/stand-ins.json --speed 3600 > /tmp/report.json
+    head -n 17 /tmp/report.json
 
-`--speed 3600` runs an hour in a second. Without it, the shift takes real time. Progress goes to
-standard error, unless you pass `--quiet`, and pausing it doesn't hold up the stations. Ctrl-C ends
-the shift early, and still prints the report.
+This takes about two seconds. Of the seven tablets, three go for resale, one for repair and three for
+parts. The report begins with the first tablet's grade and its *runs*, each of which is one try at a step:
 
-It exits with 0 if every tablet was graded, 1 if some are unfinished, 2 for a mistake in the input and
-3 if the report couldn't be written.
+    {
+      "graded": [
+        {
+          "serial": "P-1001",
+          "model": "slate-pro",
+          "grade": "A",
+          "outlet": "resale",
+          "value_cents": 32000,
+          "wiped": true,
+          "carried_runs": 0,
+          "runs": [
+            {
+              "step": "charge",
+              "station": "charger-1",
+              "outcome": "passed",
+              "cents": 5
+            },
+
+`--speed 3600` runs an hour in a second. Without it, the shift takes real time. Progress and a summary go
+to standard error, unless you pass `--quiet`, and pausing them doesn't hold up the stations. Ctrl-C ends
+the shift early, and still prints the report. A second Ctrl-C ends the program at once, and can cut the
+report short.
+
+**Ctrl-C also ends a pipe's reader, so `| tee report.json` loses the report.** Use `> report.json` or
+`| tee -i report.json`, which don't.
+
+The program exits with 0 if every tablet was graded, 1 if some are unfinished, 2 for a mistake in the
+input and 3 if the report couldn't be written.
 
 ## The input
-**The plan** ([example](example/plan.json)) has:
-- `shift_seconds`, and the `cents` and `seconds` that a `charge` and a `wipe` take.
-- `tests`, each with its `cents` and `seconds`. One that's `mandatory` is run whatever it costs. Like
-  any other, failing it rules out only the grades that require it.
-- `grades`, each with an `outlet` (`resale`, `repair` or `parts`) and the steps that it `requires`. A
+**The plan** ([example](example/plan.json)) describes the bench and its prices.
+- `shift_seconds` is the shift's length. `charge` and `wipe` give the `cents` and `seconds` that those
+  steps take.
+- `tests` lists the tests, each with its `cents` and `seconds`. One that's `mandatory` is run whatever it
+  costs, and the rest are optional. Failing a mandatory test, like any other, rules out only the grades
+  that require it.
+- `grades` gives each grade an `outlet` (`resale`, `repair` or `parts`) and the steps that it `requires`. A
   resale grade always needs the wipe, and any other may list it. At least one repair or parts grade
   has to require nothing.
-- `values`: what each model is worth in each grade, in cents. Grades rank by these.
-- `stations`, each with the `steps` that it can run on one tablet at a time.
-- `spending_limit_cents`, if you want a limit on what each tablet may cost.
+- `values` says what each model is worth in each grade, in cents. Grades rank by these.
+- `stations` gives each station the `steps` that it can run, on one tablet at a time.
+- `spending_limit_cents` sets a limit on what each tablet may cost, if you want one.
 
 **The pallet** ([example](example/pallet.csv)) has the columns `serial` and `model`. Others are ignored.
 - No cell may have a line break (LF or CR) in it, even in an ignored column or a column's name, since a stray
@@ -37,6 +78,17 @@ It exits with 0 if every tablet was graded, 1 if some are unfinished, 2 for a mi
 **The stand-ins' script** ([example](example/stand-ins.json)) has `defects`, the steps that each
 tablet fails, and `faults`. A fault makes a station answer with an `error`, or `hang`, from its
 `first_job` (1 by default) to its `last_job` (for good by default). With `{}`, everything passes.
+
+## The report
+- `graded` has each tablet's grade, outlet and value, whether it was `wiped`, all its `runs`, and the
+  steps that were `dropped`: `cannot_change_grade`, `cannot_repay_cost`, `over_limit` or `would_not_charge`.
+- `unfinished` has each other tablet's runs, the step that it's waiting for, and why. That's the first
+  that applies of `station_faults`, `shift_too_short`, `stopped` and `out_of_time`. Its `possible_grades` are
+  those that no failure has ruled out, and that are worth at least as much as the best that it has earned.
+- `shift_too_short` means that the step takes today's whole shift or longer. The report can be carried over
+  like any other, but that tablet needs a plan with a longer shift or a shorter step.
+- Each row's `carried_runs` says how many of its runs, from the first, came from an earlier shift.
+- `stations_out_of_service` names the stations that are out of service when the shift ends.
 
 ## A spending limit
 With `"spending_limit_cents": 1000` in the plan, the bench goes after a grade only if it *fits*: the tests
@@ -57,18 +109,7 @@ Without it, there's no limit.
 The tablet goes back in line, and its step is tried at another station first, if one is in service and
 has faulted on it less. A station gets six tries at a tablet's step, and waits ten minutes before each of
 the last three. One that faults on three tablets in a row is out of service, but gets a trial job every
-ten minutes, until one gives a result or twelve have faulted. [NOTES.md](NOTES.md) has the exact rules.
-
-## The report
-- `graded` has each tablet's grade, outlet and value, whether it was `wiped`, all its `runs`, and the
-  steps that were `dropped`: `cannot_change_grade`, `cannot_repay_cost`, `over_limit` or `would_not_charge`.
-- `unfinished` has each other tablet's runs, the step that it's waiting for, and why. That's the first
-  that applies of `station_faults`, `shift_too_short`, `stopped` and `out_of_time`. Its `possible_grades` are
-  those that no failure has ruled out, and that are worth at least as much as the best that it has earned.
-- `shift_too_short` means that the step takes today's whole shift or longer. The report can be carried over
-  like any other, but that tablet needs a plan with a longer shift or a shorter step.
-- Each row's `carried_runs` says how many of its runs, from the first, came from an earlier shift.
-- `stations_out_of_service` names the stations that are out of service when the shift ends.
+ten minutes, until one gives a result or twelve have faulted. [NOTES.md](NOTES.md) has the details.
 
 ## Carrying a shift over
 `--carry-over REPORT` takes an earlier shift's report, so that no step that has passed or failed is paid
@@ -84,7 +125,11 @@ tell that from a resumed pallet, so it believes the old wipe and tests. The tabl
 with no new run, and with its last user's data on it. Put such a tablet on a pallet that you run without
 that report.
 
-Send the new report to a new file. The shell would empty the old one before it was read.
+**A report leaves out the graded tablets that have left.** These are the ones that an earlier report graded,
+and that aren't on today's pallet. If you put them on a later pallet and carry today's report over, they
+start from nothing, and you pay for their steps again.
+
+**Send the new report to a new file.** The shell would empty the old one before it was read.
 
 Only one report can be carried over. Giving the option more than once is refused, even for the same file.
 
@@ -100,69 +145,30 @@ Only one report can be carried over. Giving the option more than once is refused
 - Faults start afresh. The progress and the summary's cost cover only this shift's runs.
 
 ## What's proved
-These hold for a plan and a pallet of any size, in a run that doesn't crash.
+`stet prove` checks the proofs. They hold for a plan and a pallet of any size, in a run that doesn't crash.
 
-**From the files to the report**
-- Each grade has the outlet, the required steps, their costs and the value that the plan gives it, and
-  the mandatory tests are the ones that it marks. Every tablet has the plan's spending limit, or none if it
-  gives none. No two stations share a name.
-- Each row of the pallet is one tablet, graded by its own model's values, and no serial is repeated.
-  No cell of an accepted pallet has a line break, so no line is read as part of another.
-- Every serial in a report, printed or carried over, has only the characters from space to `~`.
-- With `--carry-over`, the report's unfinished tablets that aren't on the pallet come first, in its order,
-  with today's values. No others are added, and none is there twice. A tablet that's in the report begins
-  with just its row's runs, and any other with none.
-- A report is refused if it repeats a serial, gives a tablet another model than the pallet does, adds a
-  tablet whose model has no values, or has runs in an order that the bench couldn't have made.
-- The bench begins with all of those tablets, and never adds, drops or swaps one, or changes a carried run.
-- The report lists each tablet on the bench once, as graded or as unfinished. A row has all of its
-  tablet's runs, with the carried ones first and counted, and is `wiped` just when they show a passed wipe.
-  A graded row has its grade's outlet and value. The JSON that's printed is that report.
-- A dropped test is `over_limit` just as described above, and never for a tablet that won't charge.
-- An unfinished row's possible grades are just those described above, in the plan's order. Its reason is
-  `station_faults` just when each station for its step is out of service or has faulted on that step
-  three times or more in this shift, even if the shift was stopped. Otherwise it's `shift_too_short` just
-  when its step takes the whole shift or longer, so an `out_of_time` tablet's step is shorter than the shift.
-- The program doesn't stop catching signals until it has printed the report, or failed to. Which signals
-  it catches is only tested. A second Ctrl-C still ends it at once, and can cut the report short.
+In the second promise, what a test could add is the value of the grade that it's run for, less the best
+that the tablet has earned or would earn by that grade's other tests. The third compares two shifts with
+the same plan, the same defects and the same runs to begin with. These rules are proved too:
 
-**Grades**
-- A tablet that's reported for resale has a passed wipe among its runs, and every graded tablet has a
-  passed run of each step that today's plan requires for its grade.
-- A station's task runs the job that the bench gave it, and reports a pass or a failure only if the
-  station answered so. The bench records just that, on the tablet in that station. Nothing else can
-  add a run to those that a tablet began with.
-- A tablet gets the most valuable grade that it has earned. Unless it won't charge, it isn't graded
-  before its mandatory steps, or while a better grade both fits and could repay the tests that it still needs.
-- An optional test is run only for a grade that requires it. Of the grades that are still possible and
-  fit, that one is worth the most after paying for its remaining tests.
-- One try at an optional test never costs more than it could add. That's the value of the grade that it's
-  run for, less the best that the tablet has earned or would earn by that grade's other tests.
-- No optional test is started that would take a tablet's spending past today's limit, unless the test is
-  free. Spending is only the runs that passed or failed, so faults can make a tablet cost much more than
-  the limit. That charging, wiping and mandatory tests are counted at the plan's prices is only tested.
-- With no limit, every grade fits.
-- Faults can leave a tablet unfinished, but never change its grade, with a limit or without. Nor does
-  carrying it over several shifts in place of one long one. Both assume the same plan, the same defects,
-  and the same runs to begin with.
+- **No tablet is undersold.** It gets the most valuable grade that it has earned, by the plan's values for
+  its model. Unless it won't charge, it isn't graded before its mandatory steps, or while a better grade
+  both fits and could repay its tests.
+- **No optional test takes a tablet's spending past the limit,** unless the test is free.
+- **No tablet is lost or doubled.** Each one on the pallet, and each unfinished one that's carried over, is
+  in the report once, with all of its runs. No accepted pallet has a line break in a cell, and no reported
+  serial has a character outside space to `~`.
+- **Several shifts give the grade that one long shift would,** with the same plan and defects.
+- **Steps come in order.** A tablet is charged first, and gets no test until its wipe has passed or failed.
+  No step is run again once it has passed or failed. A carried report that shows otherwise is refused.
+- **A tablet is in one station at a time,** and that station can run its step. A free station that asks for
+  work gets the earliest tablet that the time left and the rules on faults allow.
+- **A faulty station isn't tried without end.** It never gets a tablet's step that it has faulted on six
+  times in this shift, or any job within ten minutes of a fault that left it out of service.
+- **The report explains itself as described above** in an unfinished tablet's reason and possible grades,
+  and in whether a dropped test is `over_limit`.
 
-**Stations**
-- A tablet gets no other step until it has been charged, and no test until its wipe has passed or failed.
-  No step is run after it has passed or failed, today or in a carried run.
-- A station is handed only a step that it can run, and that its tablet's results call for.
-- The bench never has a tablet in two stations. Until it's graded, it's in a station or in the line for
-  its next step.
-- A free station that asks for work gets the earliest tablet that it can run in the time left, and that
-  the rules on faults allow. Of those rules, only the next two are proved.
-- A station is never handed a tablet's step that it has faulted on six times in this shift, or any job
-  within ten minutes of a fault that left it out of service.
-- Stations never each leave a tablet to the other. While one for its step is in service and has faulted
-  on it fewer than three times, the rules on faults let some station take it at once.
-- The bench says that the work is done just when no station has a tablet, and none could get one, now or
-  after any wait. It never tells an idle station to sleep past its next chance. That the stations keep
-  asking for work until then, so that the shift doesn't end early, is only tested.
-
-## Where the proofs stop
+### Where the proofs stop
 - A proof can't follow the bench while the stations' tasks share it, so the bench's steps and a task's
   calls are proved separately. Two things that join them are **checked at run time**, and end the
   program without a report if they fail: that a station is free before it gets a job, and that the shift
@@ -173,24 +179,25 @@ These hold for a plan and a pallet of any size, in a run that doesn't crash.
 - Stet's JSON and CSV readers are trusted, and the proofs that compare shifts use its model of a Map.
 
 ## What's only tested
-- Opening the files, that valid input is accepted, the other refusals, and reading the shift's length and the
-  steps' times from the plan.
-- That a second `--carry-over` is refused, and the line or the character's code that a refusal gives.
-- That a printed report, old or new, can be read back, and that every station begins in service.
-- That each station has one task, that idle ones are woken, that the program doesn't crash, and that
-  the shift ends. These are tried with tasks in any order, and calls that are lost or late.
-- That the bench is told the right time.
-- That a shift with enough time and no faults grades every tablet.
-- The order of the tests, and that a grade that doesn't fit has no say in it. Time limits and signals.
-- Trying elsewhere first, the waits between tries, when a station goes out of service, and its trials.
-- Which steps are `dropped`, and the reasons other than `over_limit`.
-- The report's `stations_out_of_service`, the progress, the summary and the stand-ins.
-- That unread progress doesn't hold up the stations. The compiler keeps their tasks from writing it.
+`stet test --scripts` runs the tests. They cover these jobs, which the proofs don't:
 
-A separate model of the spec judges the reports of generated shifts, with and without faults. They
-have up to six tablets of two models, grades for every outlet that may require any step, a spending limit
-or none, and shifts that end early. It also judges up to four shifts in a row, with different pallets, and a
-change of plan between two. A second model, of the rules on faults, judges when each job begins and when the
-shift ends, with up to four faulty stations. The built program is tested on 20,000 tablets and 60 stations,
-which takes about two seconds, and on carrying as many over. By hand, carrying over a report of 1.3 GB,
-with 1.1 million tablets, took 19 seconds and 5.3 GB of memory.
+- **Reading the input is partly tested.** That goes for opening the files, accepting valid input and old
+  reports, reading the times in the plan, most refusals, such as that of a second `--carry-over`, and what
+  any refusal says.
+- **The stations' tasks are tested** in many orders, with calls that are lost or late. The tests check that
+  the bench is told the right time, that idle stations wake and keep asking for work, and that the shift
+  ends without a crash. With enough time and no faults, it grades every tablet.
+- **The other rules on faults are tested.** They are that every station begins in service, trying elsewhere
+  first, the waits between tries, going out of service, and trials.
+- **Some details of grading are tested.** They are the exact order of the tests, which steps are `dropped`,
+  the reasons other than `over_limit`, and that charging, wiping and mandatory tests cost what the plan says.
+- **The rest of the command is tested.** That covers its time limits, the signals that it catches, the
+  stand-ins, `stations_out_of_service`, the progress and the summary, and that unread progress doesn't hold
+  up the stations.
+
+The tests of the whole command are in src/cases/, with a file for each subject, and those of its options
+are in src/main.tests. Two models, written apart from the code, judge generated shifts of up to seven
+tablets. The one in src/model.tests judges the grades and reports, and the one in src/fault_model.tests
+judges when each job begins on faulty stations. The scripts in test/ run the built program on 20,000 tablets
+and 60 stations, and carry as many over. By hand, carrying over a report of 1.3 GB, with 1.1 million
+tablets, took 19 seconds and 5.3 GB of memory.
