@@ -123,7 +123,6 @@ proof fn joining_repeats_no_serial(ahead: [Unit], listed: [Unit], pallet: [Unit]
     are_distinct((ahead + listed).map(unit => unit.serial))
   }
 
-  prove every unit in listed { is_listed(pallet, unit.serial) }
   prove every one in ahead {
     every other in listed { one.serial != other.serial }
   }
@@ -186,7 +185,6 @@ fn resumed(rows: [Row], pallet: [Unit]) -> List<Unit> {
 
   by_serial: Map<Text, Row> = Map.of(rows, row => (copy row.serial, row))
   prove every row in rows { by_serial.get(row.serial) == row }
-  prove every serial, row in by_serial { row.serial == serial and rows.has(row) }
   var units = copy pallet
   for at, unit in pallet {
     invariant units.size == pallet.size and are_resumed(units[..at], rows, pallet[..at])

@@ -86,7 +86,6 @@ proof fn ends_at_a_stage(shifts: [Unit], long: Unit, day: Int) {
   began = if day == 0 { long.stages[0] } else { shifts[day - 1].stage() }
   prove began.results.entry_list() == unit.stages[0].results.entry_list()
   prove identical(began.results, unit.stages[0].results)
-  prove identical(began, unit.stages[0])
   if long.stages.find_where(stage => identical(stage, unit.stages[0])) is some(from) {
     stages_match(unit, long, from, min(unit.stages.size, long.stages.size - from) - 1)
   }
